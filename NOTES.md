@@ -1,0 +1,18 @@
+# Notes
+
+## Open questions
+- **Can a sponsor make several pledges?** The spec speaks of a sponsor's cap and bill in the singular, so each makes one, and a repeated name is refused. Two pledges under two names are two sponsors, and match each other like any others.
+- **Who is part of a runaway?** All the uncapped pledges that match one another, directly or through other uncapped pledges, even one so small that the rest would run away without it. Often no one member is to blame, as when three sponsors each match half of the others.
+- **What if a goal unlocks a runaway, and isn't met once the runaway is unbilled?** No outcome is consistent then. The pledges stay named and unbilled, and the rest are settled as if those had never been made. So one more donation can lower the total.
+
+## Rules that must always hold
+1. No sponsor is billed above their cap.
+2. The bills sum to the announced sponsors' total, and that and the public's gifts sum to the announced total raised.
+3. A pledge never helps trigger its own threshold, not even through the sponsors who match it.
+4. Uncapped pledges that would drive each other up forever are named and left unbilled, and nobody matches or counts their money.
+5. Every other promise is kept, and nobody pays more than in the lowest outcome that keeps them.
+6. What one more donation is said to add is what it would really add.
+
+## Other rules
+- The pledges whose goals are met by the same total all start together, so the order of the lines never changes a bill.
+- A circle of pledges that no money reaches gives nothing, and isn't called a runaway.
