@@ -21,6 +21,10 @@ pub fn Ratio.one() -> Ratio { Ratio.whole(Nat.from_u64(1)) }
 
 pub fn Ratio.is_zero(self) -> Bool { @numerator.is_zero() }
 
+pub fn Ratio.is_whole(self) -> Bool { @denominator == Nat.from_u64(1) }
+
+pub fn Ratio.floor(self) -> Nat { quotient(@numerator, @denominator) }
+
 pub fn Ratio.is_below(self, other: Ratio) -> Bool {
   @numerator.mul(other.denominator).compare(other.numerator.mul(@denominator)) < 0
 }
