@@ -1,0 +1,18 @@
+// What the public gave, and what each sponsor promised. Throughout the program, a sponsor is known
+// by the position of their pledge in the campaign.
+import ./money { Money }
+import ./ratio { Ratio }
+
+pub data Campaign { public: Money, pledges: List<Pledge> }
+
+pub data Pledge { sponsor: Text, gift: Gift }
+
+pub type Gift = lump(Money) | matching(Match)
+
+pub data Match { rate: Rate, sources: Sources, cap: Money? }
+
+// `text` is the rate as the sponsor wrote it, such as 50% or 1/3.
+pub data Rate { value: Ratio, text: Text }
+
+// Whose gifts are matched. `others` is the public and every other sponsor.
+pub type Sources = others | named(has_public: Bool, sponsors: List<Size>)

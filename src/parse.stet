@@ -1,0 +1,193 @@
+// Reads a campaign file, whose format README.md describes.
+import big { Nat }
+import printf
+import scan { ParseError, Scanner }
+import unicode
+import ./campaign { Campaign, Gift, Match, Pledge, Rate, Sources }
+import ./money { Money }
+import ./ratio { Ratio }
+
+const letters = ascii_set_where(c => c.is_letter())
+const amount_characters = ascii_set("0123456789,.")
+const rate_characters = ascii_set("0123456789./%")
+const word_ends = ascii_set(" \t+,")
+
+// Each sponsor's position, by the key of their name.
+type Roster { positions: Map<Text, Size> = Map() }
+
+pub fn read_campaign(text: Str) -> Campaign {
+  // A pledge may match a sponsor who's further down, so the names are read first.
+  var roster = Roster {}
+  for_each_entry(text, (name, edit line) => {
+    if not is_public(name) { roster.enroll(name, line) }
+  })
+
+  var campaign = Campaign { public: Money.zero(), pledges: [] }
+  for_each_entry(text, (name, edit line) => {
+    if is_public(name) {
+      campaign.public = campaign.public.add(read_amount(edit line))
+    } else {
+      campaign.pledges.push(read_pledge(edit line, name, roster))
+    }
+
+    if line.skip_to_token() is not none {
+      fail line.error("expected the end of the line, but found '{line.rest}'")
+    }
+  })
+
+  campaign
+}
+
+// Calls `handle` for each line that isn't blank or a comment, with the name before its colon and a
+// scanner that's just past the colon.
+fn for_each_entry(text: Str, handle: fn(Str, edit Scanner) fails ParseError) {
+  for index, content in text.trim_prefix("\u{feff}").lines() {
+    var line = scan.new(content)
+    if line.skip_to_token() is none | some('#') { continue }
+    {
+      name = read_quoted_name(edit line) else tidy_name(line.eat_until(':'))
+      if name.is_empty() or not line.eat_token(":") {
+        fail line.error_at(0, "expected 'public:', or a sponsor's name and a colon")
+      }
+
+      handle(name, edit line)
+    } catch error {
+      fail ParseError { ..error, line: index + 1 }
+    }
+  }
+}
+
+fn is_public(name: Str) -> Bool { unicode.name_key(name) == "public" }
+
+fn is_others(name: Str) -> Bool { unicode.name_key(name) == "others" }
+
+fn Roster.position(self, name: Str) -> Size? { @positions.get(unicode.name_key(name)) }
+
+fn Roster.enroll(edit self, name: Str, line: Scanner) {
+  if is_others(name) { fail line.error_at(0, "a sponsor can't be named '{name}'") }
+  if @position(name) is not none { fail line.error_at(0, "'{name}' already has a pledge") }
+  position = @positions.size
+  @positions[unicode.name_key(name)] = position
+}
+
+fn read_pledge(edit line: Scanner, sponsor: Str, roster: Roster) -> Pledge {
+  Pledge { sponsor, gift: read_gift(edit line, sponsor, roster) }
+}
+
+fn read_gift(edit line: Scanner, sponsor: Str, roster: Roster) -> Gift {
+  if eat_phrase(edit line, "give") { return :lump(read_amount(edit line)) }
+  if not eat_phrase(edit line, "match") { fail line.error("expected 'give' or 'match'") }
+  rate = read_rate(edit line)
+  if not eat_phrase(edit line, "of") { fail line.error("expected 'of', as in '50% of others'") }
+  sources = read_sources(edit line, sponsor, roster)
+  _ = line.eat_token(",")
+  cap: Money? = if eat_phrase(edit line, "up to") { read_amount(edit line) } else { none }
+  :matching(Match { rate, sources, cap })
+}
+
+fn read_sources(edit line: Scanner, sponsor: Str, roster: Roster) -> Sources {
+  var seen = Set<Text>(), sponsors = List<Size>()
+  own_position = roster.position(sponsor)
+  loop {
+    start = token_start(edit line)
+    name = read_quoted_name(edit line) else read_bare_name(edit line)
+    if name.is_empty() {
+      fail line.error_at(start, "expected 'others', 'public' or a sponsor")
+    }
+
+    if not seen.add(unicode.name_key(name)) {
+      fail line.error_at(start, "'{name}' is listed twice")
+    }
+
+    has_more = line.eat_token("+")
+
+    if is_others(name) {
+      if seen.size == 1 and not has_more { return :others }
+      fail line.error_at(start, "'others' is everyone else, so nobody can be added to it")
+    }
+
+    if not is_public(name) {
+      position =
+        roster.position(name) else fail line.error_at(start, "no sponsor is named '{name}'")
+      if position == own_position { fail line.error_at(start, "a pledge can't match itself") }
+      sponsors.push(position)
+    }
+
+    if not has_more { return :named(seen.has("public"), sponsors) }
+  }
+}
+
+// Returns none if no quote comes next.
+fn read_quoted_name(edit line: Scanner) -> Text? {
+  if not line.eat_token("\"") { return none }
+  name = tidy_name(line.eat_until('"'))
+  if not line.eat("\"") { fail line.error("expected a closing quote") }
+  name
+}
+
+// Reads words as far as a plus, a comma or the next clause.
+fn read_bare_name(edit line: Scanner) -> Text {
+  start = line.offset()
+  while not is_at_clause(line) {
+    _ = line.skip_to_token()
+    if line.eat_until_one_of(word_ends).is_empty() { break }
+  }
+
+  tidy_name(line.text_since(start))
+}
+
+fn is_at_clause(take line: Scanner) -> Bool { eat_phrase(edit line, "up to") }
+
+// Evens out a name's spaces, and makes it safe to print.
+fn tidy_name(name: Str) -> Text {
+  printf.replace_control_chars(unicode.trim(name).words().list().join(" "))
+}
+
+// Reads an amount, and the comma after it if there is one.
+fn read_amount(edit line: Scanner) -> Money {
+  start = token_start(edit line)
+  Money.read(line.eat_while(amount_characters).trim_suffix(","))
+    else fail line.error_at(start, "expected an amount, such as 25 or 1,250.50")
+}
+
+fn read_rate(edit line: Scanner) -> Rate {
+  start = token_start(edit line)
+  text = line.eat_while(rate_characters)
+  value = parse_percentage(text)
+    else parse_fraction(text)
+    else fail line.error_at(start, "expected a rate, such as 50%, 12.5% or 1/3")
+  Rate { value, text }
+}
+
+fn parse_percentage(text: Str) -> Ratio? {
+  (whole, after_point) = (try text.strip_suffix("%")).cut('.')
+  decimals = after_point else "0"
+  if whole.is_empty() or decimals.is_empty() { return none }
+  Ratio(try parse_digits(whole + decimals), Nat.from_u64(10).pow(decimals.size + 2))
+}
+
+fn parse_fraction(text: Str) -> Ratio? {
+  (above, below) = text.cut('/')
+  denominator = try parse_digits(try below)
+  if denominator.is_zero() { return none }
+  Ratio(try parse_digits(above), denominator)
+}
+
+fn parse_digits(digits: Str) -> Nat? { Nat.parse_decimal(digits, max_digits: digits.size) }
+
+// Consumes the phrase if all of its words come next.
+fn eat_phrase(edit line: Scanner, phrase: Str) -> Bool {
+  _ = line.skip_to_token()
+  var ahead = line
+  for word in phrase.words() {
+    if not ahead.eat_keyword(word, letters) { return false }
+  }
+
+  line = ahead
+  true
+}
+
+fn token_start(edit line: Scanner) -> Size {
+  _ = line.skip_to_token()
+  line.offset()
+}

@@ -1,0 +1,78 @@
+import ./helpers { cents, fraction }
+
+fn first_match(text: Str) -> Match {
+  :matching(terms) = read_campaign(text).pledges[0].gift else panic("the test's pledge is a match")
+  terms
+}
+
+fn complaint(text: Str) -> Text {
+  _ = read_campaign(text) catch error { return "{error.line}:{error.column}: {error.message}" }
+  "accepted"
+}
+
+test "public gifts add up, past comments, blank lines and a byte-order mark" {
+  expect read_campaign("\u{feff}# Gala\r\npublic: 1,000\r\n\r\n  Public : 0.50\r\n")
+    == Campaign { public: cents(100_050), pledges: [] }
+  expect read_campaign("").public == cents(0)
+}
+
+test "a lump sum" {
+  [pledge] = read_campaign("  Acme,  Inc. : give 500").pledges else panic("there's one line")
+  expect pledge.sponsor == "Acme, Inc."
+  expect pledge.gift == :lump(cents(50_000))
+}
+
+test "a match, with or without a cap" {
+  half = Rate { value: fraction(1, 2), text: "50%" }
+  expect first_match("A: match 50% of others") == Match { rate: half, sources: :others, cap: none }
+  expect first_match("A: match 50% of others{each("", ",")} up to 1,000")
+    == Match { rate: half, sources: :others, cap: cents(100_000) }
+}
+
+test "rates are exact" {
+  expect first_match("A: match 12.5% of others").rate.value == fraction(1, 8)
+  expect first_match("A: match 300% of others").rate.value == fraction(3)
+  expect first_match("A: match 2/6 of others").rate.value == fraction(1, 3)
+}
+
+test "sources are named in any case, and quoted if they could be misread" {
+  terms = first_match("""
+    A: match 1% of "Up to You + Co: Ltd" + public+école  du nord up to 5
+    École du Nord: give 1
+    "Up to You + Co: Ltd": give 1
+    """)
+  expect terms.sources == :named(true, [2, 1])
+  expect terms.cap == cents(500)
+}
+
+test "a mistake is reported with its line and column" {
+  expect complaint("\n# x\nAcme give 5")
+    == "3:1: expected 'public:', or a sponsor's name and a colon"
+  expect complaint(": give 5") == "1:1: expected 'public:', or a sponsor's name and a colon"
+  expect complaint("A: pay 5") == "1:4: expected 'give' or 'match'"
+  expect complaint("A: give -5") == "1:9: expected an amount, such as 25 or 1,250.50"
+  expect complaint("A: match 5% others") == "1:13: expected 'of', as in '50% of others'"
+  expect complaint("A: match 5% of") == "1:15: expected 'others', 'public' or a sponsor"
+  expect complaint("\"A: give 5") == "1:11: expected a closing quote"
+  expect complaint("A: match {each("50", "1/0", ".5%", "5.%", "1/2%", "1.2.3%")} of others")
+    == "1:10: expected a rate, such as 50%, 12.5% or 1/3"
+}
+
+test "a mistyped cap is never taken for no cap, or for another one" {
+  expect complaint("A: match 5% of others upto 9") == "1:16: no sponsor is named 'others upto 9'"
+  expect complaint("A: match 5% of others, max 9")
+    == "1:24: expected the end of the line, but found 'max 9'"
+  expect complaint("A: match 5% of others up to 9k")
+    == "1:30: expected the end of the line, but found 'k'"
+}
+
+test "names that would count a gift twice are refused" {
+  expect complaint("A: give 1\na: give 2") == "2:1: 'a' already has a pledge"
+  expect complaint("Others: give 1") == "1:1: a sponsor can't be named 'Others'"
+  expect complaint("A: match 5% of a") == "1:16: a pledge can't match itself"
+  expect complaint("A: match 5% of B + b\nB: give 1") == "1:20: 'b' is listed twice"
+  expect complaint("A: match 5% of others + public")
+    == "1:16: 'others' is everyone else, so nobody can be added to it"
+  expect complaint("A: match 5% of public + others")
+    == "1:25: 'others' is everyone else, so nobody can be added to it"
+}
