@@ -16,3 +16,11 @@ pub data Rate { value: Ratio, text: Text }
 
 // Whose gifts are matched. `others` is the public and every other sponsor.
 pub type Sources = others | named(has_public: Bool, sponsors: List<Size>)
+
+// The most that the sponsor can be asked for. A lump sum is its own cap.
+pub fn Pledge.cap(self) -> Money? {
+  match @gift {
+    :lump(amount) => amount
+    :matching(terms) => terms.cap
+  }
+}
