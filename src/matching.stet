@@ -1,0 +1,94 @@
+// Finds the lowest gifts that keep a given set of pledges.
+import ./campaign { Campaign, Match }
+import ./flow { Flow }
+import ./gifts { Gifts }
+import ./linear { Equation }
+import ./ratio { Ratio }
+
+// Raising the gifts from zero would only ever approach the answer, so this comes down to it. Every
+// giver who has a cap starts at it, and the rest are solved for. Any match that then falls short of
+// its cap is solved for as well, and so on. The gifts only fall, so nobody returns to their cap.
+//
+// That ends at the lowest outcome because those whom no money reaches are held at zero, and among
+// the rest only one outcome is consistent.
+pub fn lowest_gifts(campaign: Campaign, flow: Flow) -> Gifts {
+  var cents = List.filled(campaign.pledges.size, Ratio.zero()), below_cap = Set<Size>()
+  for sponsor in flow.givers {
+    if campaign.pledges[sponsor].cap() is some(cap) {
+      cents[sponsor] = Ratio.whole(cap.cents)
+    } else {
+      below_cap.add(sponsor)
+    }
+  }
+
+  loop {
+    cents = solve_for(campaign, below_cap.keys(), cents) else panic("no runaway is in force")
+    gifts = Gifts(campaign.public, cents)
+    short = flow.givers.filter(sponsor => {
+      not below_cap.has(sponsor) and falls_short(campaign, gifts, sponsor)
+    })
+
+    if short.is_empty() { return gifts }
+    below_cap.extend(short)
+  }
+}
+
+// Whether the sponsor's match comes to less than they're giving.
+fn falls_short(campaign: Campaign, gifts: Gifts, sponsor: Size) -> Bool {
+  :matching(terms) = campaign.pledges[sponsor].gift else return false
+  rate = terms.rate.value
+  share = gifts.matched(sponsor, terms.sources).mul(rate.numerator)
+  share.compare(gifts.by_sponsor[sponsor].mul(rate.denominator)) < 0
+}
+
+// Returns `cents` with the gifts of `matchers` set to their exact shares, ignoring their caps.
+// Returns none if they would drive each other up forever.
+fn solve_for(campaign: Campaign, matchers: [Size], take cents: List<Ratio>) -> List<Ratio>? {
+  var unknowns = Map<Size, Size>()
+  for unknown, sponsor in matchers { unknowns[sponsor] = unknown }
+  problem = Problem { public: Ratio.whole(campaign.public.cents), cents, unknowns }
+
+  var equations = List<Equation>()
+  for sponsor in matchers {
+    :matching(terms) = campaign.pledges[sponsor].gift else panic("a lump sum stays at its cap")
+    equations.push(problem.match_equation(terms))
+  }
+
+  equations.push(
+    problem.sum_equation(Ratio.one(), true, List.filled_by(cents.size, sponsor => Size(sponsor)))
+  )
+  values = try linear.solve(equations)
+  for unknown, sponsor in matchers { cents[sponsor] = values[unknown] }
+  cents
+}
+
+// `unknowns` numbers the sponsors who are being solved for, and `cents` has everyone else's gifts.
+// One more unknown comes last, which is the total of all gifts.
+type Problem { public: Ratio, cents: [Ratio], unknowns: Map<Size, Size> }
+
+fn Problem.match_equation(self, terms: Match) -> Equation {
+  rate = terms.rate.value
+  match terms.sources {
+    :named(has_public, sponsors) => @sum_equation(rate, has_public, sponsors)
+    :others => {
+      // Half of what the others give is a third of the total. Put that way, the equation has one
+      // factor however many sponsors there are.
+      share_of_total = Ratio(rate.numerator, rate.denominator.add(rate.numerator))
+      Equation { constant: Ratio.zero(), factors: Map.of_pairs([(@unknowns.size, share_of_total)]) }
+    }
+  }
+}
+
+// The equation for `rate` times the sum of these gifts.
+fn Problem.sum_equation(self, rate: Ratio, has_public: Bool, sponsors: [Size]) -> Equation {
+  var known = if has_public { @public } else { Ratio.zero() }, factors = Map<Int, Ratio>()
+  for sponsor in sponsors {
+    if @unknowns.get(sponsor) is some(unknown) {
+      factors[unknown] = rate
+    } else {
+      known = known.add(@cents[sponsor])
+    }
+  }
+
+  Equation { constant: rate.mul(known), factors }
+}
