@@ -40,3 +40,7 @@ pub fn Gifts.matched(self, sponsor: Size, sources: Sources) -> Nat {
 }
 
 pub fn Gifts.in_cents(self, parts: Nat) -> Ratio { Ratio(parts, @parts_per_cent) }
+
+pub fn Gifts.rounded_down(self, sponsor: Size) -> Money {
+  Money { cents: quotient(@by_sponsor[sponsor], @parts_per_cent) }
+}

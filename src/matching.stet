@@ -5,6 +5,15 @@ import ./gifts { Gifts }
 import ./linear { Equation }
 import ./ratio { Ratio }
 
+// Returns each group of uncapped pledges that would drive each other up forever. That depends only
+// on their rates, once any money reaches them.
+pub fn find_runaways(campaign: Campaign, flow: Flow) -> List<List<Size>> {
+  zeros = List.filled(campaign.pledges.size, Ratio.zero())
+  flow.uncapped_circles(campaign).filter(circle => solve_for(campaign, circle, zeros) is none)
+}
+
+// The flow mustn't have a runaway.
+//
 // Raising the gifts from zero would only ever approach the answer, so this comes down to it. Every
 // giver who has a cap starts at it, and the rest are solved for. Any match that then falls short of
 // its cap is solved for as well, and so on. The gifts only fall, so nobody returns to their cap.

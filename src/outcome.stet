@@ -1,0 +1,38 @@
+// The bills and totals that follow from a given set of pledges.
+import ./campaign { Campaign }
+import ./flow { Flow }
+import ./gifts { Gifts }
+import ./matching
+import ./money { Money }
+
+pub type Outcome {
+  pub readonly gifts: Gifts,
+  // Each gift rounded down, so that nobody pays even part of a cent more than they promised.
+  pub readonly bills: List<Money>,
+  pub readonly public: Money,
+  pub readonly sponsors_total: Money,
+  pub readonly total: Money,
+}
+
+// Groups of sponsors whose pledges would drive each other up forever.
+pub data Runaways { groups: List<List<Size>> }
+
+// Fails with the Runaways if no gifts are large enough to keep the pledges that are in force.
+pub fn Outcome.new(campaign: Campaign, in_force: [Bool]) -> Outcome {
+  flow = Flow(campaign, in_force)
+  groups = matching.find_runaways(campaign, flow)
+  if not groups.is_empty() { fail Runaways { groups } }
+  Outcome.of_gifts(campaign.public, matching.lowest_gifts(campaign, flow))
+}
+
+fn Outcome.of_gifts(public: Money, take gifts: Gifts) -> Outcome {
+  var bills = List<Money>(), sponsors_total = Money.zero()
+  for sponsor in 0..gifts.by_sponsor.size {
+    bill = gifts.rounded_down(sponsor)
+    sponsors_total = sponsors_total.add(bill)
+    bills.push(bill)
+  }
+
+  total = public.add(sponsors_total)
+  Outcome { gifts, bills, public, sponsors_total, total }
+}
