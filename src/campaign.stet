@@ -5,7 +5,7 @@ import ./ratio { Ratio }
 
 pub data Campaign { public: Money, pledges: List<Pledge> }
 
-pub data Pledge { sponsor: Text, gift: Gift }
+pub data Pledge { sponsor: Text, gift: Gift, goal: Goal? }
 
 pub type Gift = lump(Money) | matching(Match)
 
@@ -16,6 +16,20 @@ pub data Rate { value: Ratio, text: Text }
 
 // Whose gifts are matched. `others` is the public and every other sponsor.
 pub type Sources = others | named(has_public: Bool, sponsors: List<Size>)
+
+// A threshold. A pledge that has one gives nothing until it's met.
+pub data Goal { measure: Measure, comparison: Comparison, amount: Money }
+
+pub type Measure = total | public
+
+pub type Comparison = reaches | passes
+
+pub fn Goal.is_met_by(self, progress: Money) -> Bool {
+  match @comparison {
+    :reaches => not progress.is_below(@amount)
+    :passes => @amount.is_below(progress)
+  }
+}
 
 // The most that the sponsor can be asked for. A lump sum is its own cap.
 pub fn Pledge.cap(self) -> Money? {

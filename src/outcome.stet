@@ -1,5 +1,5 @@
 // The bills and totals that follow from a given set of pledges.
-import ./campaign { Campaign }
+import ./campaign { Campaign, Measure }
 import ./flow { Flow }
 import ./gifts { Gifts }
 import ./matching
@@ -35,4 +35,12 @@ fn Outcome.of_gifts(public: Money, take gifts: Gifts) -> Outcome {
 
   total = public.add(sponsors_total)
   Outcome { gifts, bills, public, sponsors_total, total }
+}
+
+// The amount that counts toward a goal. It's money that's really billed, and not the exact gifts.
+pub fn Outcome.progress(self, measure: Measure) -> Money {
+  match measure {
+    :total => @total
+    :public => @public
+  }
 }

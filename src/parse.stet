@@ -3,7 +3,7 @@ import big { Nat }
 import printf
 import scan { ParseError, Scanner }
 import unicode
-import ./campaign { Campaign, Gift, Match, Pledge, Rate, Sources }
+import ./campaign { Campaign, Comparison, Gift, Goal, Match, Measure, Pledge, Rate, Sources }
 import ./money { Money }
 import ./ratio { Ratio }
 
@@ -71,7 +71,19 @@ fn Roster.enroll(edit self, name: Str, line: Scanner) {
 }
 
 fn read_pledge(edit line: Scanner, sponsor: Str, roster: Roster) -> Pledge {
-  Pledge { sponsor, gift: read_gift(edit line, sponsor, roster) }
+  gift = read_gift(edit line, sponsor, roster)
+  goal: Goal? = if eat_phrase(edit line, "once") { read_goal(edit line) } else { none }
+  Pledge { sponsor, gift, goal }
+}
+
+fn read_goal(edit line: Scanner) -> Goal {
+  measure_start = token_start(edit line)
+  measure = Measure.from_name(line.eat_word(letters))
+    else fail line.error_at(measure_start, "expected 'total' or 'public'")
+  comparison_start = token_start(edit line)
+  comparison = Comparison.from_name(line.eat_word(letters))
+    else fail line.error_at(comparison_start, "expected 'reaches' or 'passes'")
+  Goal { measure, comparison, amount: read_amount(edit line) }
 }
 
 fn read_gift(edit line: Scanner, sponsor: Str, roster: Roster) -> Gift {
@@ -136,7 +148,9 @@ fn read_bare_name(edit line: Scanner) -> Text {
   tidy_name(line.text_since(start))
 }
 
-fn is_at_clause(take line: Scanner) -> Bool { eat_phrase(edit line, "up to") }
+fn is_at_clause(take line: Scanner) -> Bool {
+  eat_phrase(edit line, "up to") or eat_phrase(edit line, "once")
+}
 
 // Evens out a name's spaces, and makes it safe to print.
 fn tidy_name(name: Str) -> Text {

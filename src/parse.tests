@@ -76,3 +76,16 @@ test "names that would count a gift twice are refused" {
   expect complaint("A: match 5% of public + others")
     == "1:25: 'others' is everyone else, so nobody can be added to it"
 }
+
+test "any pledge can end with a goal" {
+  gift = each("give 5", "give 5,", "match 1% of public", "match 1% of others, up to 1,000,")
+  expect read_campaign("A: {gift} once total passes 9").pledges[0].goal
+    == Goal { measure: :total, comparison: :passes, amount: cents(900) }
+  expect read_campaign("A: {gift} once public reaches 9").pledges[0].goal
+    == Goal { measure: :public, comparison: :reaches, amount: cents(900) }
+}
+
+test "a goal has to say what it measures, and how" {
+  expect complaint("A: give 5 once we pass 9") == "1:16: expected 'total' or 'public'"
+  expect complaint("A: give 5 once total hits 9") == "1:22: expected 'reaches' or 'passes'"
+}

@@ -1,9 +1,12 @@
 // Decides which pledges are in force, and so settles a campaign.
 import ./campaign { Campaign }
+import ./money { Money }
 import ./outcome { Outcome }
 
 pub data Settlement {
   outcome: Outcome,
+  // For each sponsor whose goal was met, the amount that met it before they gave anything.
+  unlocked_by: List<Money?>,
   // The groups that are left unbilled because they would drive each other up forever.
   runaways: List<List<Size>>,
 }
@@ -12,6 +15,7 @@ pub fn settle(campaign: Campaign) -> Settlement {
   var runaways = List<List<Size>>()
   loop {
     settlement = settle_without(campaign, runaways) catch found {
+      // Start again, since a goal may have been met by money that's no longer billed.
       runaways.extend(found.groups)
       continue
     }
@@ -21,9 +25,32 @@ pub fn settle(campaign: Campaign) -> Settlement {
 }
 
 // Settles the campaign as if the runaways had never pledged. Fails if it meets any more of them.
+//
+// A pledge with a goal only comes into force once an outcome without it has met that goal. So
+// neither its own gift nor anyone's match of that gift can help to trigger it.
 fn settle_without(campaign: Campaign, runaways: [List<Size>]) -> Settlement {
-  in_force = List.filled_by(campaign.pledges.size, sponsor => not is_among(runaways, sponsor))
-  Settlement { outcome: Outcome(campaign, in_force), runaways }
+  count = campaign.pledges.size
+  is_runaway = List.filled_by(count, sponsor => is_among(runaways, sponsor))
+  var unlocked_by: List<Money?> = List.filled(count, none)
+  loop {
+    in_force = List.filled_by(count, sponsor => {
+      not is_runaway[sponsor]
+        and (campaign.pledges[sponsor].goal is none or unlocked_by[sponsor] is not none)
+    })
+
+    outcome = Outcome(campaign, in_force)
+
+    var is_final = true
+    for sponsor, pledge in campaign.pledges {
+      if in_force[sponsor] or is_runaway[sponsor] { continue }
+      if pledge.goal is some(goal) and goal.is_met_by(outcome.progress(goal.measure)) {
+        unlocked_by[sponsor] = outcome.progress(goal.measure)
+        is_final = false
+      }
+    }
+
+    if is_final { return Settlement { outcome, unlocked_by, runaways } }
+  }
 }
 
 fn is_among(groups: [List<Size>], sponsor: Size) -> Bool { groups.any(group => group.has(sponsor)) }

@@ -67,3 +67,71 @@ test "a circle that all but runs away is billed exactly, however large that is" 
     == "A 100,000,000,000,000,000,000.00; B 99,999,999,999,999,999,999.00; "
       + "total 200,000,000,000,000,000,000.00"
 }
+
+test "a tie reaches a goal, and doesn't pass it" {
+  expect settled("public: 10\nA: give 1 once total reaches 10") == "A 1.00; total 11.00"
+  expect settled("public: 10\nA: give 1 once total passes 10") == "A 0.00; total 10.00"
+  expect settled("public: 10.01\nA: give 1 once total passes 10") == "A 1.00; total 11.01"
+}
+
+test "a goal for the public leaves out the sponsors" {
+  expect settled("public: 5\nA: give 50\nB: give 1 once public reaches 10")
+    == "A 50.00; B 0.00; total 55.00"
+}
+
+test "a pledge doesn't trigger itself, directly or through its matchers" {
+  expect settled("public: 4\nA: give 50 once total reaches 10\nB: match 100% of others")
+    == "A 0.00; B 4.00; total 8.00"
+}
+
+test "two pledges that each wait for the other both go on waiting" {
+  expect settled("public: 1\nA: give 50 once total reaches 10\nB: give 50 once total reaches 10")
+    == "A 0.00; B 0.00; total 1.00"
+}
+
+test "one goal leads to the next, and a late match covers the earlier gifts too" {
+  expect settled("""
+    public: 10
+    C: match 10% of others once total reaches 30
+    B: give 5 once total reaches 20
+    A: match 100% of others up to 16
+    """)
+    == "C 3.10; B 5.00; A 16.00; total 34.10"
+}
+
+test "parts of a cent that nobody pays don't meet a goal" {
+  expect settled("""
+    public: 1
+    A: match 1/3 of public
+    B: match 2/3 of public
+    C: give 5 once total reaches 2
+    """)
+    == "A 0.33; B 0.66; C 0.00; total 1.99"
+}
+
+test "a pledge that's still waiting isn't part of a runaway" {
+  expect settled(
+    "public: 9\nA: match 100% of others\nB: match 100% of others once total reaches 20"
+  ) == "A 9.00; B 0.00; total 18.00"
+}
+
+test "a goal that only a runaway's money met isn't met" {
+  expect settled("""
+    public: 10
+    A: match 100% of others
+    Lump: give 5 once total reaches 20
+    B: match 100% of others once total reaches 30
+    """)
+    == "A 0.00; Lump 0.00; B 0.00; total 10.00; runaway A+B"
+}
+
+test "a second runaway can be waiting behind a goal" {
+  expect settled("""
+    public: 10
+    A: match 100% of public + B
+    B: match 100% of A
+    C: match 100% of public + D
+    D: match 100% of C once total reaches 20
+    """)
+    == "A 0.00; B 0.00; C 0.00; D 0.00; total 10.00; runaway A+B; runaway C+D"
+}
