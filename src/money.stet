@@ -7,6 +7,8 @@ pub data Money { cents: Nat }
 
 pub fn Money.zero() -> Money { Money { cents: Nat.zero() } }
 
+pub fn Money.one_cent() -> Money { Money { cents: Nat.from_u64(1) } }
+
 pub fn Money.is_zero(self) -> Bool { @cents.is_zero() }
 
 pub fn Money.is_below(self, other: Money) -> Bool { @cents.compare(other.cents) < 0 }

@@ -11,6 +11,8 @@ pub data Settlement {
   runaways: List<List<Size>>,
 }
 
+pub fn Settlement.is_runaway(self, sponsor: Size) -> Bool { is_among(@runaways, sponsor) }
+
 pub fn settle(campaign: Campaign) -> Settlement {
   var runaways = List<List<Size>>()
   loop {

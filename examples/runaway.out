@@ -1,0 +1,19 @@
+Hatfield owes 0.00
+  Promised 100% of gifts from everyone else, with no cap.
+  Left unbilled, as part of a runaway named below.
+
+McCoy owes 0.00
+  Promised 100% of gifts from everyone else, with no cap.
+  Left unbilled, as part of a runaway named below.
+
+Town Council owes 500.00
+  Promised 50% of gifts from everyone else, up to 5,000.00.
+  It matches 1,000.00 from the public and 0.00 from other sponsors.
+  50% of 1,000.00 is 500.00.
+
+Runaway: Hatfield and McCoy
+  These uncapped pledges would drive each other up forever, so they're unbilled.
+
+Public gifts     1,000.00
+Sponsors' bills    500.00
+Total raised     1,500.00
