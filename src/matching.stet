@@ -31,7 +31,10 @@ pub fn lowest_gifts(campaign: Campaign, flow: Flow) -> Gifts {
   }
 
   loop {
-    cents = solve_for(campaign, below_cap.keys(), cents) else panic("no runaway is in force")
+    matchers = below_cap.keys()
+    shares = solve_for(campaign, matchers, cents) else panic("no runaway is in force")
+    for index, sponsor in matchers { cents[sponsor] = shares[index] }
+
     gifts = Gifts(campaign.public, cents)
     short = flow.givers.filter(sponsor => {
       not below_cap.has(sponsor) and falls_short(campaign, gifts, sponsor)
@@ -50,9 +53,9 @@ fn falls_short(campaign: Campaign, gifts: Gifts, sponsor: Size) -> Bool {
   share.compare(gifts.by_sponsor[sponsor].mul(rate.denominator)) < 0
 }
 
-// Returns `cents` with the gifts of `matchers` set to their exact shares, ignoring their caps.
+// Returns the exact share of each matcher, ignoring their caps, if the other sponsors give `cents`.
 // Returns none if they would drive each other up forever.
-fn solve_for(campaign: Campaign, matchers: [Size], take cents: List<Ratio>) -> List<Ratio>? {
+fn solve_for(campaign: Campaign, matchers: [Size], cents: [Ratio]) -> List<Ratio>? {
   var unknowns = Map<Size, Size>()
   for unknown, sponsor in matchers { unknowns[sponsor] = unknown }
   problem = Problem { public: Ratio.whole(campaign.public.cents), cents, unknowns }
@@ -67,8 +70,7 @@ fn solve_for(campaign: Campaign, matchers: [Size], take cents: List<Ratio>) -> L
     problem.sum_equation(Ratio.one(), true, List.filled_by(cents.size, sponsor => Size(sponsor)))
   )
   values = try linear.solve(equations)
-  for unknown, sponsor in matchers { cents[sponsor] = values[unknown] }
-  cents
+  values[..matchers.size]
 }
 
 // `unknowns` numbers the sponsors who are being solved for, and `cents` has everyone else's gifts.
