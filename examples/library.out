@@ -24,3 +24,8 @@ Elm Fund owes 0.00
 Public gifts     12,000.00
 Sponsors' bills  30,272.72
 Total raised     42,272.72
+
+One more public donation of 100.00 would add 181.81, for a total of 42,454.53:
+  The donation  +100.00
+  Birch Trust    +36.36
+  Cedar Bank     +45.45

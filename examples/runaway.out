@@ -17,3 +17,7 @@ Runaway: Hatfield and McCoy
 Public gifts     1,000.00
 Sponsors' bills    500.00
 Total raised     1,500.00
+
+One more public donation of 100.00 would add 150.00, for a total of 1,650.00:
+  The donation  +100.00
+  Town Council   +50.00

@@ -1,12 +1,16 @@
-// pledges [FILE]
+// pledges [FILE] [--donation AMOUNT]
 //
 // Reads a campaign from the file or from standard input, and prints its settlement.
 import cli
 import io
 import system
+import ./donation
+import ./money { Money }
 import ./parse
 import ./report
 import ./settle { settle }
+
+const default_donation: Money = Money.read("100") else panic("that's an amount")
 
 // Settles matching gifts that depend on one another, and explains each sponsor's bill.
 //
@@ -18,10 +22,11 @@ import ./settle { settle }
 //
 // Arguments:
 data Options {
-  file: cli.FileOrDash?,  // the campaign, or else standard input
+  file: cli.FileOrDash?,               // the campaign, or else standard input
+  donation: Money = default_donation,  // show what one more public gift of this size would add
 }
 
-Options is cli.Cli { file as "FILE" }
+Options is cli.Cli { file as "FILE", donation as "-d --donation AMOUNT" }
 
 const invalid_campaign = 1
 const unreadable_input = 2
@@ -42,7 +47,10 @@ fn main() -> u8 {
     return complain(invalid_campaign, "line {e.line}, column {e.column}: {e.message}")
   }
 
-  output = report.statement(campaign, settle(campaign))
+  settlement = settle(campaign)
+  output = report.statement(campaign, settlement)
+    + "\n"
+    + donation.forecast(campaign, settlement, options.donation)
   io.with_stdout(print => print(output)) catch e {
     return complain(lost_output, "the output is incomplete: {e}")
   }

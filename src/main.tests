@@ -18,6 +18,15 @@ test "the examples, from a file and from standard input" with scenarios {
   })
 }
 
+test "the size of the donation can be chosen" with scenarios {
+  with_tool(() => {
+    expect run_command("library.txt --donation 1,000").stdout
+      .contains("donation of 1,000.00 would add 15,227.28, for a total of 57,500.00")
+    refused = run_command("library.txt --donation 0.001")
+    expect refused.exit_code == 2 and refused.stderr.contains("must be an amount")
+  })
+}
+
 test "a goal that has to be passed is a cent short at a tie" with scenarios {
   with_tool(() => {
     expect run_command("", input: "public: 5\nA: give 1 once public passes 5").stdout

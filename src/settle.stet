@@ -13,6 +13,8 @@ pub data Settlement {
 
 pub fn Settlement.is_runaway(self, sponsor: Size) -> Bool { is_among(@runaways, sponsor) }
 
+pub fn Settlement.is_triggered(self, sponsor: Size) -> Bool { @unlocked_by[sponsor] is not none }
+
 pub fn settle(campaign: Campaign) -> Settlement {
   var runaways = List<List<Size>>()
   loop {

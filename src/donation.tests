@@ -1,0 +1,41 @@
+import ./helpers { cents }
+import ./parse { read_campaign }
+
+fn forecast_of_ten(text: Text) -> Text {
+  campaign = read_campaign(text)
+  forecast(campaign, settle(campaign), cents(1_000)).trim_end()
+}
+
+test "a donation is only matched as far as the cap" {
+  expect forecast_of_ten("public: 8\nA: match 100% of others up to 12\nB: give 1") == """
+    One more public donation of 10.00 would add 13.00, for a total of 31.00:
+      The donation  +10.00
+      A              +3.00  reaches its cap
+    """
+}
+
+test "a donation that meets a goal brings in the lump sum, and the match of that too" {
+  campaign = "A: match 50% of others\nB: give 100 once total reaches 15"
+  expect forecast_of_ten(campaign) == """
+    One more public donation of 10.00 would add 165.00, for a total of 165.00:
+      The donation   +10.00
+      A              +55.00
+      B             +100.00  is triggered
+    """
+}
+
+test "a donation that triggers a runaway is shown to lose money" {
+  campaign = """
+    public: 95
+    A: match 100% of others
+    B: match 100% of others once public reaches 100
+    C: give 5 once total reaches 150
+    """
+  expect forecast_of_ten(campaign) == """
+    One more public donation of 10.00 would lose 95.00, for a total of 105.00:
+      The donation   +10.00
+      A             -100.00  runs away, and is left unbilled
+      B               +0.00  runs away, and is left unbilled
+      C               -5.00  is no longer triggered
+    """
+}
