@@ -1,0 +1,28 @@
+#!/bin/sh
+# Settles campaigns far larger than a charity's, whose totals can be worked out by hand.
+set -eu
+
+expect_total() {
+  "$PROGRAM" campaign > out
+  grep -q "^Total raised  *$1\$" out || { echo "expected $1, but got: $(grep ^Total out)"; exit 1; }
+}
+
+# Each of 5,000 sponsors ends up giving 1/10,000 of the total, which doubles the public's gift.
+echo 'public: 10,000' > campaign
+for i in $(seq 5000); do echo "S$i: match 1/9999 of others up to 50"; done >> campaign
+expect_total 20,000.00
+
+# Each goal is only met once the one before it has been paid.
+echo 'public: 1' > campaign
+for i in $(seq 1000); do echo "S$i: give 1 once total reaches $i"; done >> campaign
+expect_total 1,001.00
+
+# Each sponsor is only found to be below their cap once the one before them has been.
+echo 'S0: give 2' > campaign
+for i in $(seq 500); do echo "S$i: match 100% of S$((i - 1)) up to 9"; done >> campaign
+expect_total 1,002.00
+
+# Everyone runs away together.
+echo 'public: 3' > campaign
+for i in $(seq 2000); do echo "S$i: match 1/1999 of others"; done >> campaign
+expect_total 3.00
