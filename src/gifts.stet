@@ -2,14 +2,21 @@
 import big { Nat }
 import ./campaign { Sources }
 import ./money { Money }
+import ./promises { Plan, others_give_the_rest }
 import ./ratio { Ratio, quotient }
 
-// The amounts are counted in parts of a cent, small enough that each is a whole number of them.
+// Sponsors' gifts are counted in parts of a cent, small enough that each is a whole number of them.
 pub type Gifts {
+  pub readonly public: Money,
   pub readonly parts_per_cent: Nat,
-  pub readonly public: Nat,
   pub readonly by_sponsor: List<Nat>,
   total: Nat,
+} where not parts_per_cent.is_zero()
+  claim @total.value()
+    == @public.value() * @parts_per_cent.value() + @by_sponsor.sum(gift => gift.value())
+
+pub spec fn Gifts.plan(self) -> Plan {
+  Plan { parts_per_cent: @parts_per_cent.value(), gifts: @by_sponsor.map(gift => gift.value()) }
 }
 
 pub fn Gifts.new(public: Money, cents_by_sponsor: [Ratio]) -> Gifts {
@@ -21,19 +28,30 @@ pub fn Gifts.new(public: Money, cents_by_sponsor: [Ratio]) -> Gifts {
 
   by_sponsor =
     cents_by_sponsor.map(cents => cents.numerator.mul(quotient(parts_per_cent, cents.denominator)))
-  public_parts = public.cents.mul(parts_per_cent)
-  var total = public_parts
+  var total = public.cents.mul(parts_per_cent)
   for gift in by_sponsor { total = total.add(gift) }
-  Gifts { parts_per_cent, public: public_parts, by_sponsor, total }
+  Gifts { public, parts_per_cent, by_sponsor, total }
 }
 
 // The sum of the gifts that this sponsor matches, in parts of a cent.
 pub fn Gifts.matched(self, sponsor: Size, sources: Sources) -> Nat {
+  claim result.value() == @plan().matched(@public.value(), sponsor, sources)
+
   match sources {
-    :others => @total.checked_sub(@by_sponsor[sponsor]) else panic("a gift is part of the total")
+    :others => {
+      own = @by_sponsor[sponsor]
+      proof others_give_the_rest(@plan(), sponsor)
+      @total.checked_sub(own) else panic("a gift is part of the total")
+    }
     :named(has_public, sponsors) => {
-      var sum = if has_public { @public } else { Nat.zero() }
-      for source in sponsors { sum = sum.add(@by_sponsor[source]) }
+      var sum = if has_public { @public.cents.mul(@parts_per_cent) } else { Nat.zero() }
+      spec from_public = sum.value()
+      for index, source in sponsors {
+        invariant sum.value() == from_public + sponsors[..index].sum(each => @plan().gift(each))
+
+        sum = sum.add(@by_sponsor[source])
+      }
+
       sum
     }
   }

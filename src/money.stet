@@ -5,6 +5,8 @@ import ./ratio { Ratio }
 
 pub data Money { cents: Nat }
 
+pub spec fn Money.value(self) -> Int { @cents.value() }
+
 pub fn Money.zero() -> Money { Money { cents: Nat.zero() } }
 
 pub fn Money.one_cent() -> Money { Money { cents: Nat.from_u64(1) } }

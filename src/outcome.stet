@@ -1,4 +1,5 @@
 // The bills and totals that follow from a given set of pledges.
+import ./audit
 import ./campaign { Campaign, Measure }
 import ./flow { Flow }
 import ./gifts { Gifts }
@@ -22,10 +23,13 @@ pub fn Outcome.new(campaign: Campaign, in_force: [Bool]) -> Outcome {
   flow = Flow(campaign, in_force)
   groups = matching.find_runaways(campaign, flow)
   if not groups.is_empty() { fail Runaways { groups } }
-  Outcome.of_gifts(campaign.public, matching.lowest_gifts(campaign, flow))
+
+  gifts = matching.lowest_gifts(campaign, flow)
+  if not audit.is_consistent(campaign, in_force, gifts) { panic("the solver broke a promise") }
+  Outcome.of_gifts(gifts)
 }
 
-fn Outcome.of_gifts(public: Money, take gifts: Gifts) -> Outcome {
+fn Outcome.of_gifts(take gifts: Gifts) -> Outcome {
   var bills = List<Money>(), sponsors_total = Money.zero()
   for sponsor in 0..gifts.by_sponsor.size {
     bill = gifts.rounded_down(sponsor)
@@ -33,6 +37,7 @@ fn Outcome.of_gifts(public: Money, take gifts: Gifts) -> Outcome {
     bills.push(bill)
   }
 
+  public = gifts.public
   total = public.add(sponsors_total)
   Outcome { gifts, bills, public, sponsors_total, total }
 }

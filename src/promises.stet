@@ -1,0 +1,76 @@
+// What the pledges mean, in the terms that claims use. None of this is run.
+import ./campaign { Campaign, Sources }
+
+// A gift for each sponsor. Any fractions of a cent can be written this way.
+pub spec data Plan { parts_per_cent: Int, gifts: List<Int> }
+
+pub spec fn Plan.gift(self, sponsor: Int) -> Int { @gifts.get(sponsor) else 0 }
+
+pub spec fn matches_public(sources: Sources) -> Bool { sources is :others | :named(true, _) }
+
+pub spec fn Plan.matched_sponsors(self, sponsor: Int, sources: Sources) -> [Int] {
+  match sources {
+    :others => range_list(0, @gifts.size).filter(other => other != sponsor)
+    :named(_, sponsors) => sponsors.map(source => Int(source))
+  }
+}
+
+// The sum of the gifts that this sponsor matches.
+pub spec fn Plan.matched(self, public_cents: Int, sponsor: Int, sources: Sources) -> Int {
+  from_public = if matches_public(sources) { public_cents * @parts_per_cent } else { 0 }
+  from_public + @matched_sponsors(sponsor, sources).sum(source => @gift(source))
+}
+
+// The sponsor gives at least their cap, or at least their share of the gifts that they match.
+pub spec fn Plan.gives_enough(self, campaign: Campaign, sponsor: Int) -> Bool {
+  pledge = campaign.pledges.get(sponsor) else return false
+  if pledge.cap() is some(cap) and @gift(sponsor) >= cap.value() * @parts_per_cent { return true }
+  :matching(terms) = pledge.gift else return false
+  matched = @matched(campaign.public.value(), sponsor, terms.sources)
+  rate = terms.rate.value
+  @gift(sponsor) * rate.denominator.value() >= matched * rate.numerator.value()
+}
+
+// The sponsor gives no more than their cap, and no more than their share.
+pub spec fn Plan.gives_no_extra(self, campaign: Campaign, sponsor: Int) -> Bool {
+  pledge = campaign.pledges.get(sponsor) else return false
+  if pledge.cap() is some(cap) and @gift(sponsor) > cap.value() * @parts_per_cent { return false }
+  :matching(terms) = pledge.gift else return true
+  matched = @matched(campaign.public.value(), sponsor, terms.sources)
+  rate = terms.rate.value
+  @gift(sponsor) * rate.denominator.value() <= matched * rate.numerator.value()
+}
+
+// Each pledge that's in force gives exactly what it promised, and the rest give nothing.
+pub spec fn Plan.is_consistent(self, campaign: Campaign, in_force: [Bool]) -> Bool {
+  @gifts.size == campaign.pledges.size
+    and in_force.size == campaign.pledges.size
+    and every sponsor in 0..in_force.size {
+      if in_force[sponsor] {
+        @gives_enough(campaign, sponsor) and @gives_no_extra(campaign, sponsor)
+      } else {
+        @gift(sponsor) == 0
+      }
+    }
+}
+
+pub proof fn others_give_the_rest(plan: Plan, sponsor: Int) {
+  require 0 <= sponsor < plan.gifts.size
+
+  claim plan.matched_sponsors(sponsor, :others).sum(source => plan.gift(source))
+    == plan.gifts.sum() - plan.gifts[sponsor]
+
+  others_among_first(plan, sponsor, plan.gifts.size)
+}
+
+proof fn others_among_first(plan: Plan, sponsor: Int, count: Int) {
+  require 0 <= sponsor and 0 <= count <= plan.gifts.size
+
+  claim range_list(0, count).filter(other => other != sponsor).sum(source => plan.gift(source))
+    == plan.gifts[..count].sum() - if sponsor < count { plan.gifts[sponsor] } else { 0 }
+
+  if count > 0 {
+    others_among_first(plan, sponsor, count - 1)
+    prove range_list(0, count) == range_list(0, count - 1) + [count - 1]
+  }
+}
