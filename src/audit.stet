@@ -1,8 +1,69 @@
 // Checks the solver's answer against the pledges, so that no claim has to trust the solver.
-import ./campaign { Campaign }
-import ./gifts { Gifts }
+part proofs/lowest
 
-pub fn is_consistent(campaign: Campaign, in_force: [Bool], gifts: Gifts) -> Bool {
+import ./campaign { Campaign, Sources }
+import ./gifts { Gifts }
+import ./promises { Plan, matches_public }
+
+// `givers` is the order in which money is said to reach the sponsors.
+pub fn approves(campaign: Campaign, in_force: [Bool], gifts: Gifts, givers: [Size]) -> Bool {
+  claim if result {
+    gifts.public == campaign.public
+      and gifts.plan().is_consistent(campaign, in_force)
+      and gifts.plan().is_lowest(campaign, in_force)
+  }
+
+  var ranks = List.filled(campaign.pledges.size, Size(0))
+  for rank, sponsor in givers { ranks[sponsor] = rank }
+  if not is_consistent(campaign, in_force, gifts) { return false }
+  for sponsor in 0..ranks.size {
+    invariant every done in 0..sponsor { is_fed(campaign, gifts.plan(), ranks, done) }
+
+    if not has_earlier_source(campaign, gifts, ranks, sponsor) { return false }
+  }
+
+  proof fed_plan_is_lowest(campaign, in_force, gifts.plan(), ranks)
+  true
+}
+
+// A match that gives anything has to match some money that ranks before it. That rules out a circle
+// that only gives because it gives, which is the one way to be consistent and still too high.
+spec fn is_fed(campaign: Campaign, plan: Plan, ranks: [Size], sponsor: Int) -> Bool {
+  pledge = campaign.pledges.get(sponsor) else return false
+  :matching(terms) = pledge.gift else return true
+  plan.gift(sponsor) == 0
+    or (matches_public(terms.sources) and campaign.public.value() > 0)
+    or any source in plan.matched_sponsors(sponsor, terms.sources) {
+      plan.gift(source) > 0 and rank_of(ranks, source) < rank_of(ranks, sponsor)
+    }
+}
+
+spec fn rank_of(ranks: [Size], sponsor: Int) -> Int { ranks.get(sponsor) else 0 }
+
+fn has_earlier_source(campaign: Campaign, gifts: Gifts, ranks: [Size], sponsor: Size) -> Bool {
+  claim if result { is_fed(campaign, gifts.plan(), ranks, sponsor) }
+
+  :matching(terms) = campaign.pledges[sponsor].gift else return true
+  if gifts.by_sponsor[sponsor].is_zero() { return true }
+  if terms.sources is :others | :named(true, _) and not campaign.public.is_zero() { return true }
+
+  candidates: List<Size> = match terms.sources {
+    :others => List.filled_by(ranks.size, other => other)
+    :named(_, sponsors) => sponsors
+  }
+
+  for source in candidates {
+    if not gifts.by_sponsor[source].is_zero() and ranks[source] < ranks[sponsor] {
+      prove gifts.plan().matched_sponsors(sponsor, terms.sources).has(source)
+      prove gifts.plan().gift(source) > 0 and rank_of(ranks, source) < rank_of(ranks, sponsor)
+      return true
+    }
+  }
+
+  false
+}
+
+fn is_consistent(campaign: Campaign, in_force: [Bool], gifts: Gifts) -> Bool {
   claim result
     == (gifts.public == campaign.public and gifts.plan().is_consistent(campaign, in_force))
 

@@ -19,3 +19,12 @@ test "a pledge has to give just when it's in force" {
   expect is_consistent(campaign, [in_force], gifts_of(campaign, [0])) != in_force
   expect not is_consistent(campaign, [in_force], gifts_of(campaign, []))
 }
+
+test "a circle that holds itself up is consistent, but isn't approved in any order" {
+  campaign = read_campaign("public: 1\nA: match 100% of B up to 5\nB: match 100% of A up to 5")
+  inflated = gifts_of(campaign, [500, 500])
+  expect is_consistent(campaign, [true, true], inflated)
+  expect not approves(campaign, [true, true], inflated, [0, 1])
+  expect not approves(campaign, [true, true], inflated, [1, 0])
+  expect approves(campaign, [true, true], gifts_of(campaign, [0, 0]), [])
+}

@@ -25,7 +25,10 @@ pub fn Outcome.new(campaign: Campaign, in_force: [Bool]) -> Outcome {
   if not groups.is_empty() { fail Runaways { groups } }
 
   gifts = matching.lowest_gifts(campaign, flow)
-  if not audit.is_consistent(campaign, in_force, gifts) { panic("the solver broke a promise") }
+  if not audit.approves(campaign, in_force, gifts, flow.givers) {
+    panic("the solver's gifts are wrong")
+  }
+
   Outcome.of_gifts(gifts)
 }
 

@@ -54,6 +54,32 @@ pub spec fn Plan.is_consistent(self, campaign: Campaign, in_force: [Bool]) -> Bo
     }
 }
 
+pub spec fn Plan.is_well_formed(self, campaign: Campaign) -> Bool {
+  @parts_per_cent > 0
+    and @gifts.size == campaign.pledges.size
+    and every gift in @gifts { gift >= 0 }
+}
+
+// No pledge that's in force is broken, though some may be exceeded.
+pub spec fn Plan.keeps_pledges(self, campaign: Campaign, in_force: [Bool]) -> Bool {
+  @is_well_formed(campaign) and every sponsor in 0..in_force.size {
+    if in_force[sponsor] { @gives_enough(campaign, sponsor) }
+  }
+}
+
+pub spec fn Plan.is_at_most(self, other: Plan) -> Bool {
+  every sponsor in 0..@gifts.size {
+    @gift(sponsor) * other.parts_per_cent <= other.gift(sponsor) * @parts_per_cent
+  }
+}
+
+// There's no way to keep these pledges in which anyone gives less.
+pub spec fn Plan.is_lowest(self, campaign: Campaign, in_force: [Bool]) -> Bool {
+  every other: Plan {
+    if other.keeps_pledges(campaign, in_force) { @is_at_most(other) }
+  }
+}
+
 pub proof fn others_give_the_rest(plan: Plan, sponsor: Int) {
   require 0 <= sponsor < plan.gifts.size
 

@@ -3,6 +3,7 @@ import big { Nat }
 
 // A fraction in its lowest terms, so `==` compares values.
 pub type Ratio { pub readonly numerator: Nat, pub readonly denominator: Nat }
+  where not denominator.is_zero()
 
 pub fn Ratio.new(numerator: Nat, denominator: Nat) -> Ratio {
   require not denominator.is_zero()

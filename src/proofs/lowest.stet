@@ -1,0 +1,234 @@
+// Why a consistent plan in which every match is fed is the lowest.
+//
+// Suppose that another plan keeps the pledges and has someone give less. Take the sponsor whose
+// gift shrinks the most, to top/bottom of what it was. Caps, lump sums and the public's gift don't
+// shrink at all, so each giver in order of rank keeps more than that fraction. That includes the
+// sponsor who keeps exactly that fraction, which is impossible.
+part of audit
+
+proof fn fed_plan_is_lowest(campaign: Campaign, in_force: [Bool], plan: Plan, ranks: [Size]) {
+  require is_fed_solution(campaign, in_force, plan, ranks)
+
+  claim plan.is_lowest(campaign, in_force)
+
+  prove every other: Plan {
+    if other.keeps_pledges(campaign, in_force) { plan.is_at_most(other) }
+  } by {
+    prove every sponsor in 0..plan.gifts.size {
+      plan.gift(sponsor) * other.parts_per_cent <= other.gift(sponsor) * plan.parts_per_cent
+    } by {
+      nobody_gives_less(campaign, in_force, plan, ranks, other, sponsor)
+    }
+  }
+}
+
+spec fn is_fed_solution(campaign: Campaign, in_force: [Bool], plan: Plan, ranks: [Size]) -> Bool {
+  plan.is_well_formed(campaign)
+    and plan.is_consistent(campaign, in_force)
+    and every sponsor in 0..plan.gifts.size { is_fed(campaign, plan, ranks, sponsor) }
+}
+
+// Compares `other` with `plan` scaled by top/bottom, each in its own parts of a cent.
+spec data Scaling { plan: Plan, other: Plan, top: Int, bottom: Int }
+
+// How far the sponsor's gift in `other` is above their scaled gift.
+spec fn Scaling.excess(self, sponsor: Int) -> Int {
+  @other.gift(sponsor) * @bottom - @plan.gift(sponsor) * @top
+}
+
+// The scaling shrinks the plan, and by so much that nobody in `other` gives less.
+spec fn Scaling.is_floor(self) -> Bool {
+  @top >= 0
+    and @bottom > 0
+    and @plan.parts_per_cent * @top < @other.parts_per_cent * @bottom
+    and @plan.gifts.size == @other.gifts.size
+    and every sponsor in 0..@plan.gifts.size { @excess(sponsor) >= 0 }
+}
+
+proof fn nobody_gives_less(
+  campaign: Campaign,
+  in_force: [Bool],
+  plan: Plan,
+  ranks: [Size],
+  other: Plan,
+  sponsor: Int,
+) {
+  require is_fed_solution(campaign, in_force, plan, ranks)
+  require other.keeps_pledges(campaign, in_force)
+
+  claim plan.gift(sponsor) * other.parts_per_cent <= other.gift(sponsor) * plan.parts_per_cent
+
+  if plan.gift(sponsor) * other.parts_per_cent > other.gift(sponsor) * plan.parts_per_cent {
+    prove other.gift(sponsor) >= 0
+    prove plan.gift(sponsor) > 0
+    worst = most_shrunk(plan, other, sponsor, plan.gifts.size)
+    none_shrinks_more(campaign, plan, other, sponsor, plan.gifts.size)
+    scaling = Scaling { plan, other, top: other.gift(worst), bottom: plan.gift(worst) }
+    prove scaling.excess(sponsor) >= 0
+    fractions_chain(
+      other.parts_per_cent,
+      plan.parts_per_cent,
+      scaling.top,
+      scaling.bottom,
+      other.gift(sponsor),
+      plan.gift(sponsor),
+    )
+    prove scaling.is_floor()
+    every_giver_has_excess(campaign, in_force, ranks, scaling, worst)
+  }
+}
+
+// Of `giver` and the first `count` sponsors, the one who keeps the least of their gift in `other`.
+spec fn most_shrunk(plan: Plan, other: Plan, giver: Int, count: Int) -> Int {
+  if count <= 0 { return giver }
+  worst = most_shrunk(plan, other, giver, count - 1)
+  last = count - 1
+  if other.gift(last) * plan.gift(worst) < plan.gift(last) * other.gift(worst) {
+    last
+  } else {
+    worst
+  }
+}
+
+proof fn none_shrinks_more(campaign: Campaign, plan: Plan, other: Plan, giver: Int, count: Int) {
+  require plan.is_well_formed(campaign) and other.is_well_formed(campaign)
+  require plan.gift(giver) > 0 and count >= 0
+
+  spec worst = most_shrunk(plan, other, giver, count)
+  claim plan.gift(worst) > 0
+  claim every sponsor in 0..count {
+    other.gift(sponsor) * plan.gift(worst) >= plan.gift(sponsor) * other.gift(worst)
+  }
+
+  if count > 0 {
+    none_shrinks_more(campaign, plan, other, giver, count - 1)
+    previous = most_shrunk(plan, other, giver, count - 1)
+    prove other.gift(count - 1) >= 0 and other.gift(previous) >= 0 and plan.gift(count - 1) >= 0
+    prove plan.gift(worst) > 0
+    prove every sponsor in 0..count - 1 {
+      other.gift(sponsor) * plan.gift(worst) >= plan.gift(sponsor) * other.gift(worst)
+    } by {
+      fractions_chain(
+        other.gift(worst),
+        plan.gift(worst),
+        other.gift(previous),
+        plan.gift(previous),
+        other.gift(sponsor),
+        plan.gift(sponsor),
+      )
+    }
+  }
+}
+
+// If a/b <= c/d and c/d <= e/f, then a/b <= e/f.
+proof fn fractions_chain(a: Int, b: Int, c: Int, d: Int, e: Int, f: Int) {
+  require b >= 0 and d > 0 and f >= 0
+
+  claim if a * d <= c * b and c * f <= e * d { a * f <= e * b }
+
+  if a * d <= c * b and c * f <= e * d {
+    prove a * d * f <= c * b * f
+    prove c * f * b <= e * d * b
+    prove (a * f) * d <= (e * b) * d
+  }
+}
+
+proof fn every_giver_has_excess(
+  campaign: Campaign,
+  in_force: [Bool],
+  ranks: [Size],
+  scaling: Scaling,
+  giver: Int,
+) {
+  require is_fed_solution(campaign, in_force, scaling.plan, ranks)
+  require scaling.other.keeps_pledges(campaign, in_force)
+  require scaling.is_floor() and scaling.plan.gift(giver) > 0
+
+  claim scaling.excess(giver) > 0
+  decreases rank_of(ranks, giver)
+
+  plan = scaling.plan
+  other = scaling.other
+  prove 0 <= giver < in_force.size and in_force[giver]
+  prove plan.gives_no_extra(campaign, giver) and other.gives_enough(campaign, giver)
+  prove is_fed(campaign, plan, ranks, giver)
+  pledge = campaign.pledges[giver]
+  if pledge.cap() is some(cap) and other.gift(giver) >= cap.value() * other.parts_per_cent {
+    share_has_excess(scaling, giver, plan.parts_per_cent, other.parts_per_cent, cap.value(), 1)
+  } else if pledge.gift is :matching(terms) {
+    sources = plan.matched_sponsors(giver, terms.sources)
+    feeder = sources.first_where(
+      source => plan.gift(source) > 0 and rank_of(ranks, source) < rank_of(ranks, giver)
+    )
+    if feeder is some(source) {
+      every_giver_has_excess(campaign, in_force, ranks, scaling, source)
+    }
+
+    public = campaign.public.value()
+    matched_has_excess(scaling, public, giver, terms.sources)
+    rate = terms.rate.value
+    share_has_excess(
+      scaling,
+      giver,
+      plan.matched(public, giver, terms.sources),
+      other.matched(public, giver, terms.sources),
+      rate.numerator.value(),
+      rate.denominator.value(),
+    )
+  }
+}
+
+// A sum of gifts has an excess if any one of them does.
+proof fn matched_has_excess(scaling: Scaling, public: Int, giver: Int, sources: Sources) {
+  require scaling.is_floor() and public >= 0
+  require (matches_public(sources) and public > 0)
+    or any source in scaling.plan.matched_sponsors(giver, sources) { scaling.excess(source) > 0 }
+
+  claim scaling.other.matched(public, giver, sources) * scaling.bottom
+    > scaling.plan.matched(public, giver, sources) * scaling.top
+
+  sponsors = scaling.plan.matched_sponsors(giver, sources)
+  prove sponsors == scaling.other.matched_sponsors(giver, sources)
+  excesses_add_up(scaling, sponsors)
+  margin = scaling.other.parts_per_cent * scaling.bottom - scaling.plan.parts_per_cent * scaling.top
+  prove public * margin >= public
+}
+
+proof fn excesses_add_up(scaling: Scaling, sponsors: [Int]) {
+  require scaling.is_floor()
+
+  spec sum = sponsors.sum(source => scaling.other.gift(source)) * scaling.bottom
+    - sponsors.sum(source => scaling.plan.gift(source)) * scaling.top
+  claim sum >= 0
+  claim every source in sponsors { sum >= scaling.excess(source) }
+
+  if sponsors.last() is some(last) {
+    excesses_add_up(scaling, sponsors[..sponsors.size - 1])
+    prove scaling.excess(last) >= 0
+  }
+}
+
+// A gift has an excess if it's a share of an amount that has one.
+proof fn share_has_excess(
+  scaling: Scaling,
+  giver: Int,
+  amount: Int,
+  other_amount: Int,
+  numerator: Int,
+  denominator: Int,
+) {
+  require scaling.top >= 0 and scaling.bottom > 0 and numerator >= 0 and denominator > 0
+  require scaling.plan.gift(giver) > 0
+  require scaling.plan.gift(giver) * denominator <= amount * numerator
+  require scaling.other.gift(giver) * denominator >= other_amount * numerator
+  require other_amount * scaling.bottom > amount * scaling.top
+
+  claim scaling.excess(giver) > 0
+
+  prove numerator > 0
+  prove scaling.other.gift(giver) * denominator * scaling.bottom
+    >= other_amount * numerator * scaling.bottom
+  prove other_amount * scaling.bottom * numerator > amount * scaling.top * numerator
+  prove amount * numerator * scaling.top >= scaling.plan.gift(giver) * denominator * scaling.top
+  prove scaling.excess(giver) * denominator > 0
+}
