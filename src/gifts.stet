@@ -60,5 +60,7 @@ pub fn Gifts.matched(self, sponsor: Size, sources: Sources) -> Nat {
 pub fn Gifts.in_cents(self, parts: Nat) -> Ratio { Ratio(parts, @parts_per_cent) }
 
 pub fn Gifts.rounded_down(self, sponsor: Size) -> Money {
+  claim result.value() == @plan().whole_cents(sponsor)
+
   Money { cents: quotient(@by_sponsor[sponsor], @parts_per_cent) }
 }

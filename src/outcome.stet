@@ -7,6 +7,7 @@ import ./matching
 import ./money { Money }
 
 pub type Outcome {
+  pub readonly in_force: List<Bool>,
   pub readonly gifts: Gifts,
   // Each gift rounded down, so that nobody pays even part of a cent more than they promised.
   pub readonly bills: List<Money>,
@@ -14,12 +15,28 @@ pub type Outcome {
   pub readonly sponsors_total: Money,
   pub readonly total: Money,
 }
+  claim @bills.size == @gifts.by_sponsor.size
+  claim every sponsor, bill in @bills { bill.value() == @gifts.plan().whole_cents(sponsor) }
+  // The bills sum to the announced totals.
+  claim @sponsors_total.value() == @bills.sum(bill => bill.value())
+  claim @total.value() == @public.value() + @sponsors_total.value()
+
+// The gifts are exactly what the pledges in force promise, and are the lowest that keep them.
+pub spec fn Outcome.follows_from(self, campaign: Campaign) -> Bool {
+  @public == campaign.public
+    and @gifts.plan().is_consistent(campaign, @in_force)
+    and @gifts.plan().is_lowest(campaign, @in_force)
+}
 
 // Groups of sponsors whose pledges would drive each other up forever.
 pub data Runaways { groups: List<List<Size>> }
 
 // Fails with the Runaways if no gifts are large enough to keep the pledges that are in force.
 pub fn Outcome.new(campaign: Campaign, in_force: [Bool]) -> Outcome {
+  claim if succeeds {
+    result.in_force == in_force and result.follows_from(campaign)
+  }
+
   flow = Flow(campaign, in_force)
   groups = matching.find_runaways(campaign, flow)
   if not groups.is_empty() { fail Runaways { groups } }
@@ -29,10 +46,10 @@ pub fn Outcome.new(campaign: Campaign, in_force: [Bool]) -> Outcome {
     panic("the solver's gifts are wrong")
   }
 
-  Outcome.of_gifts(gifts)
+  Outcome.of_gifts(in_force, gifts)
 }
 
-fn Outcome.of_gifts(take gifts: Gifts) -> Outcome {
+fn Outcome.of_gifts(in_force: [Bool], take gifts: Gifts) -> Outcome {
   var bills = List<Money>(), sponsors_total = Money.zero()
   for sponsor in 0..gifts.by_sponsor.size {
     bill = gifts.rounded_down(sponsor)
@@ -42,7 +59,7 @@ fn Outcome.of_gifts(take gifts: Gifts) -> Outcome {
 
   public = gifts.public
   total = public.add(sponsors_total)
-  Outcome { gifts, bills, public, sponsors_total, total }
+  Outcome { in_force, gifts, bills, public, sponsors_total, total }
 }
 
 // The amount that counts toward a goal. It's money that's really billed, and not the exact gifts.

@@ -6,6 +6,10 @@ pub spec data Plan { parts_per_cent: Int, gifts: List<Int> }
 
 pub spec fn Plan.gift(self, sponsor: Int) -> Int { @gifts.get(sponsor) else 0 }
 
+pub spec fn Plan.whole_cents(self, sponsor: Int) -> Int {
+  if @parts_per_cent > 0 { @gift(sponsor) / @parts_per_cent } else { 0 }
+}
+
 pub spec fn matches_public(sources: Sources) -> Bool { sources is :others | :named(true, _) }
 
 pub spec fn Plan.matched_sponsors(self, sponsor: Int, sources: Sources) -> [Int] {
