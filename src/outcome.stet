@@ -1,10 +1,11 @@
 // The bills and totals that follow from a given set of pledges.
 import ./audit
-import ./campaign { Campaign, Measure }
+import ./campaign { Campaign, Measure, Pledge }
 import ./flow { Flow }
 import ./gifts { Gifts }
 import ./matching
 import ./money { Money }
+import ./promises { is_goal_met }
 
 pub type Outcome {
   pub readonly in_force: List<Bool>,
@@ -68,4 +69,8 @@ pub fn Outcome.progress(self, measure: Measure) -> Money {
     :total => @total
     :public => @public
   }
+}
+
+pub spec fn Outcome.meets_goal_of(self, pledge: Pledge) -> Bool {
+  is_goal_met(pledge, @public.value(), @total.value())
 }

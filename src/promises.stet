@@ -1,5 +1,5 @@
 // What the pledges mean, in the terms that claims use. None of this is run.
-import ./campaign { Campaign, Sources }
+import ./campaign { Campaign, Pledge, Sources }
 
 // A gift for each sponsor. Any fractions of a cent can be written this way.
 pub spec data Plan { parts_per_cent: Int, gifts: List<Int> }
@@ -82,6 +82,12 @@ pub spec fn Plan.is_lowest(self, campaign: Campaign, in_force: [Bool]) -> Bool {
   every other: Plan {
     if other.keeps_pledges(campaign, in_force) { @is_at_most(other) }
   }
+}
+
+pub spec fn is_goal_met(pledge: Pledge, public_cents: Int, total_cents: Int) -> Bool {
+  goal = pledge.goal else return true
+  cents = if goal.measure is :public { public_cents } else { total_cents }
+  cents > goal.amount.value() or (cents == goal.amount.value() and goal.comparison is :reaches)
 }
 
 pub proof fn others_give_the_rest(plan: Plan, sponsor: Int) {

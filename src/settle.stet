@@ -1,7 +1,10 @@
 // Decides which pledges are in force, and so settles a campaign.
+part proofs/goals
+
 import ./campaign { Campaign }
 import ./money { Money }
 import ./outcome { Outcome }
+import ./promises { is_goal_met }
 
 pub data Settlement {
   outcome: Outcome,
@@ -16,7 +19,22 @@ pub fn Settlement.is_runaway(self, sponsor: Size) -> Bool { is_among(@runaways, 
 pub fn Settlement.is_triggered(self, sponsor: Size) -> Bool { @unlocked_by[sponsor] is not none }
 
 pub fn settle(campaign: Campaign) -> Settlement {
-  claim result.outcome.follows_from(campaign)
+  claim result.outcome.follows_from(campaign) and result.leaves_nobody_out(campaign)
+
+  // A pledge never helps trigger its own threshold.
+  claim goals_were_met(campaign, result.outcome.in_force)
+
+  // If a sponsor is billed at all, the announced amounts less that bill meet their goal.
+  claim every sponsor, bill in result.outcome.bills {
+    bill.value() == 0
+      or is_goal_met(
+        campaign.pledges[sponsor],
+        campaign.public.value(),
+        result.outcome.total.value() - bill.value(),
+      )
+  } by {
+    goal_is_still_met(campaign, result.outcome, sponsor)
+  }
 
   // No sponsor is billed above their cap.
   claim every sponsor, pledge in campaign.pledges {
@@ -52,37 +70,82 @@ pub fn settle(campaign: Campaign) -> Settlement {
 // A pledge with a goal only comes into force once an outcome without it has met that goal. So
 // neither its own gift nor anyone's match of that gift can help to trigger it.
 fn settle_without(campaign: Campaign, runaways: [List<Size>]) -> Settlement {
-  claim if succeeds { result.outcome.follows_from(campaign) }
   claim if succeeds {
-    every sponsor, is_in_force in result.outcome.in_force {
-      is_in_force
-        == (not result.is_runaway(sponsor)
-          and (campaign.pledges[sponsor].goal is none or result.is_triggered(sponsor)))
-    }
+    result.outcome.follows_from(campaign)
+      and goals_were_met(campaign, result.outcome.in_force)
+      and result.leaves_nobody_out(campaign)
+      and every sponsor, is_in_force in result.outcome.in_force {
+        not (is_in_force and result.is_runaway(sponsor))
+      }
   }
 
   count = campaign.pledges.size
   is_runaway = List.filled_by(count, sponsor => is_among(runaways, sponsor))
+  var in_force = List.filled_by(count, sponsor => {
+    campaign.pledges[sponsor].goal is none and not is_runaway[sponsor]
+  })
+
   var unlocked_by: List<Money?> = List.filled(count, none)
   loop {
-    in_force = List.filled_by(count, sponsor => {
-      not is_runaway[sponsor]
-        and (campaign.pledges[sponsor].goal is none or unlocked_by[sponsor] is not none)
-    })
-
-    outcome = Outcome(campaign, in_force)
-
-    var is_final = true
-    for sponsor, pledge in campaign.pledges {
-      if in_force[sponsor] or is_runaway[sponsor] { continue }
-      if pledge.goal is some(goal) and goal.is_met_by(outcome.progress(goal.measure)) {
-        unlocked_by[sponsor] = outcome.progress(goal.measure)
-        is_final = false
+    invariant in_force.size == count and goals_were_met(campaign, in_force)
+    invariant every each in 0..count {
+      if is_runaway[each] {
+        not in_force[each]
+      } else if campaign.pledges[each].goal is none {
+        in_force[each]
       }
     }
 
-    if is_final { return Settlement { outcome, unlocked_by, runaways } }
+    outcome = Outcome(campaign, in_force)
+    for sponsor, pledge in campaign.pledges {
+      invariant in_force.size == count and is_subset(outcome.in_force, in_force)
+      invariant every each in 0..count {
+        in_force[each]
+          == (outcome.in_force[each]
+            or (each < sponsor
+              and not is_runaway[each]
+              and outcome.meets_goal_of(campaign.pledges[each])))
+      }
+
+      if in_force[sponsor] or is_runaway[sponsor] { continue }
+      if pledge.goal is some(goal) and goal.is_met_by(outcome.progress(goal.measure)) {
+        in_force[sponsor] = true
+        unlocked_by[sponsor] = outcome.progress(goal.measure)
+      }
+    }
+
+    if in_force == outcome.in_force { return Settlement { outcome, unlocked_by, runaways } }
+    proof goals_stay_met(campaign, outcome, in_force)
   }
 }
 
 fn is_among(groups: [List<Size>], sponsor: Size) -> Bool { groups.any(group => group.has(sponsor)) }
+
+// Each pledge in force had its goal met by the outcome of some of the other pledges in force.
+spec fn goals_were_met(campaign: Campaign, in_force: [Bool]) -> Bool {
+  every sponsor, pledge in campaign.pledges {
+    if in_force.get(sponsor) == true and pledge.goal is not none {
+      any earlier: Outcome {
+        earlier.follows_from(campaign)
+          and is_subset(earlier.in_force, in_force)
+          and earlier.in_force.get(sponsor) == false
+          and earlier.meets_goal_of(pledge)
+      }
+    }
+  }
+}
+
+// A pledge is only out of force if it's named as a runaway, or the final amounts miss its goal.
+spec fn Settlement.leaves_nobody_out(self, campaign: Campaign) -> Bool {
+  every sponsor, pledge in campaign.pledges {
+    @outcome.in_force.get(sponsor) == true
+      or @is_runaway(sponsor)
+      or not @outcome.meets_goal_of(pledge)
+  }
+}
+
+spec fn is_subset(fewer: [Bool], more: [Bool]) -> Bool {
+  fewer.size == more.size and every sponsor in 0..fewer.size {
+    if fewer[sponsor] { more[sponsor] }
+  }
+}
