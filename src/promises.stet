@@ -10,6 +10,10 @@ pub spec fn Plan.whole_cents(self, sponsor: Int) -> Int {
   if @parts_per_cent > 0 { @gift(sponsor) / @parts_per_cent } else { 0 }
 }
 
+pub spec fn Plan.billed_cents(self) -> Int {
+  range_list(0, @gifts.size).sum(sponsor => @whole_cents(sponsor))
+}
+
 pub spec fn matches_public(sources: Sources) -> Bool { sources is :others | :named(true, _) }
 
 pub spec fn Plan.matched_sponsors(self, sponsor: Int, sources: Sources) -> [Int] {

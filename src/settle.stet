@@ -4,7 +4,7 @@ part proofs/goals
 import ./campaign { Campaign }
 import ./money { Money }
 import ./outcome { Outcome }
-import ./promises { is_goal_met }
+import ./promises { Plan, is_goal_met }
 
 pub data Settlement {
   outcome: Outcome,
@@ -19,7 +19,9 @@ pub fn Settlement.is_runaway(self, sponsor: Size) -> Bool { is_among(@runaways, 
 pub fn Settlement.is_triggered(self, sponsor: Size) -> Bool { @unlocked_by[sponsor] is not none }
 
 pub fn settle(campaign: Campaign) -> Settlement {
+  // Apart from the runaways, every promise is kept exactly, and in the lowest way.
   claim result.outcome.follows_from(campaign) and result.leaves_nobody_out(campaign)
+  claim result.is_lowest(campaign)
 
   // A pledge never helps trigger its own threshold.
   claim goals_were_met(campaign, result.outcome.in_force)
@@ -74,6 +76,7 @@ fn settle_without(campaign: Campaign, runaways: [List<Size>]) -> Settlement {
     result.outcome.follows_from(campaign)
       and goals_were_met(campaign, result.outcome.in_force)
       and result.leaves_nobody_out(campaign)
+      and result.is_lowest(campaign)
       and every sponsor, is_in_force in result.outcome.in_force {
         not (is_in_force and result.is_runaway(sponsor))
       }
@@ -88,6 +91,7 @@ fn settle_without(campaign: Campaign, runaways: [List<Size>]) -> Settlement {
   var unlocked_by: List<Money?> = List.filled(count, none)
   loop {
     invariant in_force.size == count and goals_were_met(campaign, in_force)
+    invariant are_unavoidable(campaign, runaways, in_force)
     invariant every each in 0..count {
       if is_runaway[each] {
         not in_force[each]
@@ -116,6 +120,7 @@ fn settle_without(campaign: Campaign, runaways: [List<Size>]) -> Settlement {
 
     if in_force == outcome.in_force { return Settlement { outcome, unlocked_by, runaways } }
     proof goals_stay_met(campaign, outcome, in_force)
+    proof triggered_pledges_bind_every_plan(campaign, runaways, outcome, in_force)
   }
 }
 
@@ -141,6 +146,24 @@ spec fn Settlement.leaves_nobody_out(self, campaign: Campaign) -> Bool {
     @outcome.in_force.get(sponsor) == true
       or @is_runaway(sponsor)
       or not @outcome.meets_goal_of(pledge)
+  }
+}
+
+// Nobody gives less in any plan that honors every promise, whichever goals that plan meets.
+spec fn Settlement.is_lowest(self, campaign: Campaign) -> Bool {
+  every other: Plan {
+    if honors_every_promise(other, campaign, @runaways) { @outcome.gifts.plan().is_at_most(other) }
+  }
+}
+
+// The plan keeps each pledge whose goal it meets, apart from the runaways'.
+spec fn honors_every_promise(plan: Plan, campaign: Campaign, runaways: [List<Size>]) -> Bool {
+  public = campaign.public.value()
+  plan.is_well_formed(campaign) and every sponsor, pledge in campaign.pledges {
+    if is_goal_met(pledge, public, public + plan.billed_cents())
+        and not is_among(runaways, sponsor) {
+      plan.gives_enough(campaign, sponsor)
+    }
   }
 }
 
