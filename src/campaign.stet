@@ -33,6 +33,9 @@ pub fn Goal.is_met_by(self, progress: Money) -> Bool {
 
 // The most that the sponsor can be asked for. A lump sum is its own cap.
 pub fn Pledge.cap(self) -> Money? {
+  claim if @gift is :lump(amount) { result == amount }
+  claim if @gift is :matching(terms) { result == terms.cap }
+
   match @gift {
     :lump(amount) => amount
     :matching(terms) => terms.cap

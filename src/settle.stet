@@ -124,7 +124,11 @@ fn settle_without(campaign: Campaign, runaways: [List<Size>]) -> Settlement {
   }
 }
 
-fn is_among(groups: [List<Size>], sponsor: Size) -> Bool { groups.any(group => group.has(sponsor)) }
+fn is_among(groups: [List<Size>], sponsor: Size) -> Bool {
+  claim result == any group in groups { group.has(sponsor) }
+
+  groups.any(group => group.has(sponsor))
+}
 
 // Each pledge in force had its goal met by the outcome of some of the other pledges in force.
 spec fn goals_were_met(campaign: Campaign, in_force: [Bool]) -> Bool {
