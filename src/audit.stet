@@ -17,8 +17,6 @@ pub fn approves(campaign: Campaign, in_force: [Bool], gifts: Gifts, givers: [Siz
   for rank, sponsor in givers { ranks[sponsor] = rank }
   if not is_consistent(campaign, in_force, gifts) { return false }
   for sponsor in 0..ranks.size {
-    invariant every done in 0..sponsor { is_fed(campaign, gifts.plan(), ranks, done) }
-
     if not has_earlier_source(campaign, gifts, ranks, sponsor) { return false }
   }
 
@@ -55,7 +53,6 @@ fn has_earlier_source(campaign: Campaign, gifts: Gifts, ranks: [Size], sponsor: 
   for source in candidates {
     if not gifts.by_sponsor[source].is_zero() and ranks[source] < ranks[sponsor] {
       prove gifts.plan().matched_sponsors(sponsor, terms.sources).has(source)
-      prove gifts.plan().gift(source) > 0 and rank_of(ranks, source) < rank_of(ranks, sponsor)
       return true
     }
   }

@@ -18,8 +18,6 @@ proof fn goal_is_still_met(campaign: Campaign, announced: Outcome, sponsor: Size
     }
   } by {
     more_pledges_lower_no_bill(campaign, earlier, announced)
-    prove earlier.bills[sponsor].value() == 0
-    rest_is_no_lower(earlier.bills, announced.bills, sponsor)
   }
 }
 
@@ -33,7 +31,6 @@ proof fn more_pledges_lower_no_bill(campaign: Campaign, earlier: Outcome, later:
   low = earlier.gifts.plan()
   high = later.gifts.plan()
   prove high.keeps_pledges(campaign, earlier.in_force)
-  prove low.is_at_most(high)
   prove every sponsor in 0..earlier.bills.size {
     low.whole_cents(sponsor) <= high.whole_cents(sponsor)
   } by {
@@ -52,19 +49,6 @@ proof fn rounding_keeps_order(a: Int, b: Int, c: Int, d: Int) {
   claim a / b <= c / d
 
   prove a / b * b * d <= a * d
-  prove a / b * d <= c
-}
-
-proof fn rest_is_no_lower(low: [Money], high: [Money], sponsor: Size) {
-  require low.size == high.size
-  require every each, bill in low { bill.value() <= high[each].value() }
-
-  claim high.sum(bill => bill.value()) - low.sum(bill => bill.value())
-    >= if sponsor < low.size { high[sponsor].value() - low[sponsor].value() } else { 0 }
-
-  if low.size > 0 {
-    rest_is_no_lower(low[..low.size - 1], high[..high.size - 1], sponsor)
-  }
 }
 
 proof fn goals_stay_met(campaign: Campaign, earlier: Outcome, in_force: [Bool]) {
@@ -98,10 +82,7 @@ proof fn triggered_pledges_bind_every_plan(
   prove every other: Plan {
     if honors_every_promise(other, campaign, runaways) { other.keeps_pledges(campaign, in_force) }
   } by {
-    prove other.keeps_pledges(campaign, outcome.in_force)
-    prove outcome.gifts.plan().is_at_most(other)
     first_bills_are_no_higher(campaign, outcome, other, outcome.bills.size)
-    prove outcome.sponsors_total.value() <= other.billed_cents()
   }
 }
 

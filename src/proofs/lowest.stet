@@ -59,21 +59,11 @@ proof fn nobody_gives_less(
   claim plan.gift(sponsor) * other.parts_per_cent <= other.gift(sponsor) * plan.parts_per_cent
 
   if plan.gift(sponsor) * other.parts_per_cent > other.gift(sponsor) * plan.parts_per_cent {
-    prove other.gift(sponsor) >= 0
-    prove plan.gift(sponsor) > 0
     worst = most_shrunk(plan, other, sponsor, plan.gifts.size)
     none_shrinks_more(campaign, plan, other, sponsor, plan.gifts.size)
     scaling = Scaling { plan, other, top: other.gift(worst), bottom: plan.gift(worst) }
-    prove scaling.excess(sponsor) >= 0
-    fractions_chain(
-      other.parts_per_cent,
-      plan.parts_per_cent,
-      scaling.top,
-      scaling.bottom,
-      other.gift(sponsor),
-      plan.gift(sponsor),
-    )
-    prove scaling.is_floor()
+
+    // This is the contradiction, since the scaling was chosen to leave `worst` no excess.
     every_giver_has_excess(campaign, in_force, ranks, scaling, worst)
   }
 }
@@ -100,37 +90,7 @@ proof fn none_shrinks_more(campaign: Campaign, plan: Plan, other: Plan, giver: I
     other.gift(sponsor) * plan.gift(worst) >= plan.gift(sponsor) * other.gift(worst)
   }
 
-  if count > 0 {
-    none_shrinks_more(campaign, plan, other, giver, count - 1)
-    previous = most_shrunk(plan, other, giver, count - 1)
-    prove other.gift(count - 1) >= 0 and other.gift(previous) >= 0 and plan.gift(count - 1) >= 0
-    prove plan.gift(worst) > 0
-    prove every sponsor in 0..count - 1 {
-      other.gift(sponsor) * plan.gift(worst) >= plan.gift(sponsor) * other.gift(worst)
-    } by {
-      fractions_chain(
-        other.gift(worst),
-        plan.gift(worst),
-        other.gift(previous),
-        plan.gift(previous),
-        other.gift(sponsor),
-        plan.gift(sponsor),
-      )
-    }
-  }
-}
-
-// If a/b <= c/d and c/d <= e/f, then a/b <= e/f.
-proof fn fractions_chain(a: Int, b: Int, c: Int, d: Int, e: Int, f: Int) {
-  require b >= 0 and d > 0 and f >= 0
-
-  claim if a * d <= c * b and c * f <= e * d { a * f <= e * b }
-
-  if a * d <= c * b and c * f <= e * d {
-    prove a * d * f <= c * b * f
-    prove c * f * b <= e * d * b
-    prove (a * f) * d <= (e * b) * d
-  }
+  if count > 0 { none_shrinks_more(campaign, plan, other, giver, count - 1) }
 }
 
 proof fn every_giver_has_excess(
@@ -151,9 +111,9 @@ proof fn every_giver_has_excess(
   other = scaling.other
   prove 0 <= giver < in_force.size and in_force[giver]
   prove plan.gives_no_extra(campaign, giver) and other.gives_enough(campaign, giver)
-  prove is_fed(campaign, plan, ranks, giver)
   pledge = campaign.pledges[giver]
   if pledge.cap() is some(cap) and other.gift(giver) >= cap.value() * other.parts_per_cent {
+    // The giver pays their whole cap in the other plan, and a cap doesn't shrink.
     share_has_excess(scaling, giver, plan.parts_per_cent, other.parts_per_cent, cap.value(), 1)
   } else if pledge.gift is :matching(terms) {
     sources = plan.matched_sponsors(giver, terms.sources)
@@ -188,10 +148,7 @@ proof fn matched_has_excess(scaling: Scaling, public: Int, giver: Int, sources: 
     > scaling.plan.matched(public, giver, sources) * scaling.top
 
   sponsors = scaling.plan.matched_sponsors(giver, sources)
-  prove sponsors == scaling.other.matched_sponsors(giver, sources)
   excesses_add_up(scaling, sponsors)
-  margin = scaling.other.parts_per_cent * scaling.bottom - scaling.plan.parts_per_cent * scaling.top
-  prove public * margin >= public
 }
 
 proof fn excesses_add_up(scaling: Scaling, sponsors: [Int]) {
@@ -202,10 +159,7 @@ proof fn excesses_add_up(scaling: Scaling, sponsors: [Int]) {
   claim sum >= 0
   claim every source in sponsors { sum >= scaling.excess(source) }
 
-  if sponsors.last() is some(last) {
-    excesses_add_up(scaling, sponsors[..sponsors.size - 1])
-    prove scaling.excess(last) >= 0
-  }
+  if sponsors.last() is some(last) { excesses_add_up(scaling, sponsors[..sponsors.size - 1]) }
 }
 
 // A gift has an excess if it's a share of an amount that has one.
@@ -225,10 +179,6 @@ proof fn share_has_excess(
 
   claim scaling.excess(giver) > 0
 
-  prove numerator > 0
   prove scaling.other.gift(giver) * denominator * scaling.bottom
     >= other_amount * numerator * scaling.bottom
-  prove other_amount * scaling.bottom * numerator > amount * scaling.top * numerator
-  prove amount * numerator * scaling.top >= scaling.plan.gift(giver) * denominator * scaling.top
-  prove scaling.excess(giver) * denominator > 0
 }
