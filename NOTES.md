@@ -2,7 +2,7 @@
 
 ## Open questions
 - **Can a sponsor make several pledges?** The spec speaks of a sponsor's cap and bill in the singular, so each makes one, and a repeated name is refused. Two pledges under two names are two sponsors, and match each other like any others.
-- **Who is part of a runaway?** All the uncapped pledges that match one another, directly or through other uncapped pledges, even one so small that the rest would run away without it. Often no one member is to blame, as when three sponsors each match half of the others.
+- **Who is part of a runaway?** All the uncapped pledges that match one another, directly or through other uncapped pledges, even one so small that the rest would run away without it. Often no one member is to blame, as when three sponsors each match half of the others. A pledge that is still waiting for its goal is no part of it.
 - **What if a goal unlocks a runaway, and isn't met once the runaway is unbilled?** No outcome is consistent then. The pledges stay named and unbilled, and the rest are settled as if those had never been made. So one more donation can lower the total.
 
 ## Rules that must always hold
@@ -16,3 +16,7 @@
 ## Other rules
 - The pledges whose goals are met by the same total all start together, so the order of the lines never changes a bill.
 - A circle of pledges that no money reaches gives nothing, and isn't called a runaway.
+- Once its goal is met, a match covers all the gifts from its sources, and not just those above the goal.
+- The extra donation is 100 unless `--donation` says otherwise.
+- No sponsor can be named `public` or `others`, match themselves or list a source twice.
+- Control characters in a name are printed as U+FFFD.
