@@ -4,11 +4,15 @@ import ./ratio { Ratio }
 // Gives one unknown as a constant plus multiples of the unknowns, which are known by position.
 pub data Equation { constant: Ratio, factors: Map<Int, Ratio> = Map() }
 
-// Returns the value of each equation's unknown. Returns none if some circle of equations feeds back
-// at least as much as it takes in, so that anything that entered it would grow forever.
+// Shows that a circle of equations feeds back at least as much as it takes in. If each unknown goes
+// up by its rise, its equation goes up by at least as much. Not all of the rises are zero.
+pub data Divergence { rises: List<Ratio> }
+
+// Returns the value of each equation's unknown. Fails with a Divergence if anything that entered
+// some circle of equations would grow forever.
 //
 // This is Gaussian elimination. It's quickest if an unknown that many equations use comes last.
-pub fn solve(take equations: List<Equation>) -> List<Ratio>? {
+pub fn solve(take equations: List<Equation>) -> List<Ratio> {
   // Rewrite each equation so that it only uses later unknowns.
   for unknown in 0..equations.size {
     for earlier in 0..unknown {
@@ -19,14 +23,27 @@ pub fn solve(take equations: List<Equation>) -> List<Ratio>? {
 
     if equations[unknown].factors.swap_remove(unknown) is some(feedback) {
       // x = rest + feedback * x, so x = rest / (1 - feedback).
-      gain = try (try Ratio.one().checked_sub(feedback)).reciprocal()
+      gain =
+        Ratio.one().checked_sub(feedback)?.reciprocal() else fail divergence_at(equations, unknown)
       equations[unknown].scale(gain)
     }
   }
 
   var values = List.filled(equations.size, Ratio.zero())
-  for unknown, equation in reverse equations { values[unknown] = equation.evaluate(values) }
+  for unknown, equation in reverse equations {
+    values[unknown] = equation.constant.add(equation.variable_part(values))
+  }
+
   values
+}
+
+// Raises the unknown that feeds back too much by one, and the earlier ones by what that adds to
+// them. Their equations have to use only later unknowns.
+fn divergence_at(equations: [Equation], unknown: Size) -> Divergence {
+  var rises = List.filled(equations.size, Ratio.zero())
+  rises[unknown] = Ratio.one()
+  for earlier in reverse 0..unknown { rises[earlier] = equations[earlier].variable_part(rises) }
+  Divergence { rises }
 }
 
 fn Equation.add_multiple(edit self, multiple: Ratio, other: Equation) {
@@ -42,8 +59,8 @@ fn Equation.scale(edit self, gain: Ratio) {
   for _, edit factor in @factors { factor = factor.mul(gain) }
 }
 
-fn Equation.evaluate(self, values: [Ratio]) -> Ratio {
-  var sum = @constant
+fn Equation.variable_part(self, values: [Ratio]) -> Ratio {
+  var sum = Ratio.zero()
   for unknown, factor in @factors { sum = sum.add(factor.mul(values[unknown])) }
   sum
 }

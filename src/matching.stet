@@ -9,7 +9,12 @@ import ./ratio { Ratio }
 // on their rates, once any money reaches them.
 pub fn find_runaways(campaign: Campaign, flow: Flow) -> List<List<Size>> {
   zeros = List.filled(campaign.pledges.size, Ratio.zero())
-  flow.uncapped_circles(campaign).filter(circle => solve_for(campaign, circle, zeros) is none)
+  var runaways = List<List<Size>>()
+  for circle in flow.uncapped_circles(campaign) {
+    _ = solve_for(campaign, circle, zeros) catch _ { runaways.push(circle) }
+  }
+
+  runaways
 }
 
 // The flow mustn't have a runaway.
@@ -32,7 +37,7 @@ pub fn lowest_gifts(campaign: Campaign, flow: Flow) -> Gifts {
 
   loop {
     matchers = below_cap.keys()
-    shares = solve_for(campaign, matchers, cents) else panic("no runaway is in force")
+    shares = solve_for(campaign, matchers, cents) catch _ { panic("no runaway is in force") }
     for index, sponsor in matchers { cents[sponsor] = shares[index] }
 
     gifts = Gifts(campaign.public, cents)
@@ -54,8 +59,8 @@ fn falls_short(campaign: Campaign, gifts: Gifts, sponsor: Size) -> Bool {
 }
 
 // Returns the exact share of each matcher, ignoring their caps, if the other sponsors give `cents`.
-// Returns none if they would drive each other up forever.
-fn solve_for(campaign: Campaign, matchers: [Size], cents: [Ratio]) -> List<Ratio>? {
+// Fails with a Divergence if they would drive each other up forever.
+fn solve_for(campaign: Campaign, matchers: [Size], cents: [Ratio]) -> List<Ratio> {
   var unknowns = Map<Size, Size>()
   for unknown, sponsor in matchers { unknowns[sponsor] = unknown }
   problem = Problem { public: Ratio.whole(campaign.public.cents), cents, unknowns }
@@ -69,7 +74,7 @@ fn solve_for(campaign: Campaign, matchers: [Size], cents: [Ratio]) -> List<Ratio
   equations.push(
     problem.sum_equation(Ratio.one(), true, List.filled_by(cents.size, sponsor => Size(sponsor)))
   )
-  values = try linear.solve(equations)
+  values = linear.solve(equations)
   values[..matchers.size]
 }
 
