@@ -4,6 +4,9 @@ part proofs/lowest
 import ./campaign { Campaign, Sources }
 import ./gifts { Gifts }
 import ./promises { Plan, matches_public }
+import ./proofs/scaling {
+  Scaling, excesses_add_up, most_shrunk, none_shrinks_more, share_has_excess,
+}
 
 // `givers` is the order in which money is said to reach the sponsors.
 pub fn approves(campaign: Campaign, in_force: [Bool], gifts: Gifts, givers: [Size]) -> Bool {

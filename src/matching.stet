@@ -5,13 +5,18 @@ import ./gifts { Gifts }
 import ./linear { Equation }
 import ./ratio { Ratio }
 
-// Returns each group of uncapped pledges that would drive each other up forever. That depends only
-// on their rates, once any money reaches them.
-pub fn find_runaways(campaign: Campaign, flow: Flow) -> List<List<Size>> {
+// A group of uncapped pledges that would drive each other up forever. If each member's gift goes up
+// by their rise, their pledge calls for at least that much more again.
+pub data Runaway { members: List<Size>, rises: List<Ratio> }
+
+// Whether a circle runs away depends only on its rates, once any money reaches it.
+pub fn find_runaways(campaign: Campaign, flow: Flow) -> List<Runaway> {
   zeros = List.filled(campaign.pledges.size, Ratio.zero())
-  var runaways = List<List<Size>>()
+  var runaways = List<Runaway>()
   for circle in flow.uncapped_circles(campaign) {
-    _ = solve_for(campaign, circle, zeros) catch _ { runaways.push(circle) }
+    _ = solve_for(campaign, circle, zeros) catch divergence {
+      runaways.push(Runaway { members: circle, rises: divergence.rises[..circle.size] })
+    }
   }
 
   runaways

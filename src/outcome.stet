@@ -5,7 +5,8 @@ import ./flow { Flow }
 import ./gifts { Gifts }
 import ./matching
 import ./money { Money }
-import ./promises { is_goal_met }
+import ./promises { cannot_be_kept, is_goal_met }
+import ./runaway_audit
 
 pub type Outcome {
   pub readonly in_force: List<Bool>,
@@ -38,9 +39,19 @@ pub fn Outcome.new(campaign: Campaign, in_force: [Bool]) -> Outcome {
     result.in_force == in_force and result.follows_from(campaign)
   }
 
+  claim if fails found {
+    every group in found.groups { cannot_be_kept(campaign, in_force, group) }
+  }
+
   flow = Flow(campaign, in_force)
-  groups = matching.find_runaways(campaign, flow)
-  if not groups.is_empty() { fail Runaways { groups } }
+  runaways = matching.find_runaways(campaign, flow)
+  if not runaways.is_empty() {
+    if not runaway_audit.approves(campaign, in_force, runaways, flow.givers) {
+      panic("the solver's runaways are wrong")
+    }
+
+    fail Runaways { groups: runaways.map(runaway => runaway.members) }
+  }
 
   gifts = matching.lowest_gifts(campaign, flow)
   if not audit.approves(campaign, in_force, gifts, flow.givers) {

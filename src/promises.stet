@@ -88,10 +88,46 @@ pub spec fn Plan.is_lowest(self, campaign: Campaign, in_force: [Bool]) -> Bool {
   }
 }
 
+// The plan keeps the group's pledges. Any other pledge in force is let off if it gives anything.
+pub spec fn Plan.keeps_group(self, campaign: Campaign, in_force: [Bool], group: [Size]) -> Bool {
+  @is_well_formed(campaign) and every sponsor in 0..in_force.size {
+    if in_force[sponsor] {
+      @gives_enough(campaign, sponsor) or (@gift(sponsor) > 0 and not group.has(sponsor))
+    }
+  }
+}
+
+// No gifts are large enough to keep the group's pledges, however little the other givers give.
+pub spec fn cannot_be_kept(campaign: Campaign, in_force: [Bool], group: [Size]) -> Bool {
+  every plan: Plan { not plan.keeps_group(campaign, in_force, group) }
+}
+
+// Whether the pledge of `matcher` calls for more when `source` gives more, caps aside.
+pub spec fn drives(campaign: Campaign, source: Int, matcher: Int) -> Bool {
+  pledge = campaign.pledges.get(matcher) else return false
+  :matching(terms) = pledge.gift else return false
+  terms.rate.value.numerator.value() > 0 and match terms.sources {
+    :others => source != matcher
+    :named(_, sponsors) => any named in sponsors { named == source }
+  }
+}
+
 pub spec fn is_goal_met(pledge: Pledge, public_cents: Int, total_cents: Int) -> Bool {
   goal = pledge.goal else return true
   cents = if goal.measure is :public { public_cents } else { total_cents }
   cents > goal.amount.value() or (cents == goal.amount.value() and goal.comparison is :reaches)
+}
+
+pub proof fn source_is_matched(plan: Plan, sponsor: Int, sources: Sources, source: Int) {
+  require 0 <= source < plan.gifts.size
+  require match sources {
+    :others => source != sponsor
+    :named(_, sponsors) => any named in sponsors { named == source }
+  }
+
+  claim plan.matched_sponsors(sponsor, sources).has(source)
+
+  prove range_list(0, plan.gifts.size)[source] == source
 }
 
 pub proof fn others_give_the_rest(plan: Plan, sponsor: Int) {

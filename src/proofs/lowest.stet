@@ -28,21 +28,10 @@ spec fn is_fed_solution(campaign: Campaign, in_force: [Bool], plan: Plan, ranks:
     and every sponsor in 0..plan.gifts.size { is_fed(campaign, plan, ranks, sponsor) }
 }
 
-// Compares `other` with `plan` scaled by top/bottom, each in its own parts of a cent.
-spec data Scaling { plan: Plan, other: Plan, top: Int, bottom: Int }
-
-// How far the sponsor's gift in `other` is above their scaled gift.
-spec fn Scaling.excess(self, sponsor: Int) -> Int {
-  @other.gift(sponsor) * @bottom - @plan.gift(sponsor) * @top
-}
-
 // The scaling shrinks the plan, and by so much that nobody in `other` gives less.
-spec fn Scaling.is_floor(self) -> Bool {
-  @top >= 0
-    and @bottom > 0
-    and @plan.parts_per_cent * @top < @other.parts_per_cent * @bottom
-    and @plan.gifts.size == @other.gifts.size
-    and every sponsor in 0..@plan.gifts.size { @excess(sponsor) >= 0 }
+spec fn is_shrinking_floor(scaling: Scaling) -> Bool {
+  scaling.is_floor()
+    and scaling.plan.parts_per_cent * scaling.top < scaling.other.parts_per_cent * scaling.bottom
 }
 
 proof fn nobody_gives_less(
@@ -68,31 +57,6 @@ proof fn nobody_gives_less(
   }
 }
 
-// Of `giver` and the first `count` sponsors, the one who keeps the least of their gift in `other`.
-spec fn most_shrunk(plan: Plan, other: Plan, giver: Int, count: Int) -> Int {
-  if count <= 0 { return giver }
-  worst = most_shrunk(plan, other, giver, count - 1)
-  last = count - 1
-  if other.gift(last) * plan.gift(worst) < plan.gift(last) * other.gift(worst) {
-    last
-  } else {
-    worst
-  }
-}
-
-proof fn none_shrinks_more(campaign: Campaign, plan: Plan, other: Plan, giver: Int, count: Int) {
-  require plan.is_well_formed(campaign) and other.is_well_formed(campaign)
-  require plan.gift(giver) > 0 and count >= 0
-
-  spec worst = most_shrunk(plan, other, giver, count)
-  claim plan.gift(worst) > 0
-  claim every sponsor in 0..count {
-    other.gift(sponsor) * plan.gift(worst) >= plan.gift(sponsor) * other.gift(worst)
-  }
-
-  if count > 0 { none_shrinks_more(campaign, plan, other, giver, count - 1) }
-}
-
 proof fn every_giver_has_excess(
   campaign: Campaign,
   in_force: [Bool],
@@ -102,7 +66,7 @@ proof fn every_giver_has_excess(
 ) {
   require is_fed_solution(campaign, in_force, scaling.plan, ranks)
   require scaling.other.keeps_pledges(campaign, in_force)
-  require scaling.is_floor() and scaling.plan.gift(giver) > 0
+  require is_shrinking_floor(scaling) and scaling.plan.gift(giver) > 0
 
   claim scaling.excess(giver) > 0
   decreases rank_of(ranks, giver)
@@ -140,7 +104,7 @@ proof fn every_giver_has_excess(
 
 // A sum of gifts has an excess if any one of them does.
 proof fn matched_has_excess(scaling: Scaling, public: Int, giver: Int, sources: Sources) {
-  require scaling.is_floor() and public >= 0
+  require is_shrinking_floor(scaling) and public >= 0
   require (matches_public(sources) and public > 0)
     or any source in scaling.plan.matched_sponsors(giver, sources) { scaling.excess(source) > 0 }
 
@@ -149,36 +113,4 @@ proof fn matched_has_excess(scaling: Scaling, public: Int, giver: Int, sources: 
 
   sponsors = scaling.plan.matched_sponsors(giver, sources)
   excesses_add_up(scaling, sponsors)
-}
-
-proof fn excesses_add_up(scaling: Scaling, sponsors: [Int]) {
-  require scaling.is_floor()
-
-  spec sum = sponsors.sum(source => scaling.other.gift(source)) * scaling.bottom
-    - sponsors.sum(source => scaling.plan.gift(source)) * scaling.top
-  claim sum >= 0
-  claim every source in sponsors { sum >= scaling.excess(source) }
-
-  if sponsors.last() is some(last) { excesses_add_up(scaling, sponsors[..sponsors.size - 1]) }
-}
-
-// A gift has an excess if it's a share of an amount that has one.
-proof fn share_has_excess(
-  scaling: Scaling,
-  giver: Int,
-  amount: Int,
-  other_amount: Int,
-  numerator: Int,
-  denominator: Int,
-) {
-  require scaling.top >= 0 and scaling.bottom > 0 and numerator >= 0 and denominator > 0
-  require scaling.plan.gift(giver) > 0
-  require scaling.plan.gift(giver) * denominator <= amount * numerator
-  require scaling.other.gift(giver) * denominator >= other_amount * numerator
-  require other_amount * scaling.bottom > amount * scaling.top
-
-  claim scaling.excess(giver) > 0
-
-  prove scaling.other.gift(giver) * denominator * scaling.bottom
-    >= other_amount * numerator * scaling.bottom
 }

@@ -1,0 +1,122 @@
+// Checks the solver's runaways against the pledges, so that nobody is let off a bill on its word.
+part proofs/runaway
+
+import ./campaign { Campaign, Pledge, Sources }
+import ./gifts { Gifts }
+import ./matching { Runaway }
+import ./money { Money }
+import ./promises { Plan, cannot_be_kept, drives, matches_public, source_is_matched }
+import ./proofs/scaling {
+  Scaling, excesses_add_up, most_shrunk, none_shrinks_more, share_has_excess,
+}
+import ./ratio { Ratio }
+
+// `givers` is the order in which money is said to reach the sponsors.
+pub fn approves(campaign: Campaign, in_force: [Bool], runaways: [Runaway], givers: [Size]) -> Bool {
+  claim if result {
+    every runaway in runaways { cannot_be_kept(campaign, in_force, runaway.members) }
+  }
+
+  if not check_money_reaches(campaign, in_force, givers) { return false }
+  reached = Set.of(givers)
+  for runaway in runaways {
+    if not runaway.members.all(member => reached.has(member)) { return false }
+
+    var cents = List.filled(campaign.pledges.size, Ratio.zero())
+    for index, member in runaway.members { cents[member] = runaway.rises[index] }
+    rises = Gifts(Money.zero(), cents)
+    if not check_feeds_itself(campaign, runaway.members, rises) { return false }
+    proof fed_rise_never_ends(campaign, in_force, givers, runaway.members, rises.plan())
+  }
+
+  true
+}
+
+// Each giver is in force, and has money of their own, the public's or an earlier giver's to go on.
+spec fn money_reaches(campaign: Campaign, in_force: [Bool], givers: [Size]) -> Bool {
+  in_force.size == campaign.pledges.size and every at, giver in givers {
+    giver < in_force.size
+      and in_force[giver]
+      and not is_capped_at_zero(campaign.pledges[giver])
+      and (starts_money(campaign, campaign.pledges[giver])
+        or any source in givers[..at] { drives(campaign, source, giver) })
+  }
+}
+
+fn check_money_reaches(campaign: Campaign, in_force: [Bool], givers: [Size]) -> Bool {
+  claim if result { money_reaches(campaign, in_force, givers) }
+
+  if in_force.size != campaign.pledges.size { return false }
+  var earlier = Set<Size>()
+  for at, giver in givers {
+    invariant every source in earlier { givers[..at].has(source) }
+    invariant money_reaches(campaign, in_force, givers[..at])
+
+    pledge = campaign.pledges[giver]
+    if not in_force[giver] or is_capped_at_zero(pledge) { return false }
+    if not starts_money(campaign, pledge) and not is_driven_by_any(campaign, giver, earlier) {
+      return false
+    }
+
+    earlier.add(giver)
+  }
+
+  true
+}
+
+fn is_capped_at_zero(pledge: Pledge) -> Bool { pledge.cap() is some(cap) and cap.is_zero() }
+
+// Whether the pledge calls for money even if no other sponsor gives any, its cap aside.
+fn starts_money(campaign: Campaign, pledge: Pledge) -> Bool {
+  :matching(terms) = pledge.gift else return true
+  terms.sources is :others | :named(true, _)
+    and not campaign.public.is_zero()
+    and not terms.rate.value.is_zero()
+}
+
+fn is_driven_by_any(campaign: Campaign, matcher: Size, sources: Set<Size>) -> Bool {
+  claim if result {
+    any source in sources { drives(campaign, source, matcher) }
+  }
+
+  :matching(terms) = campaign.pledges[matcher].gift else return false
+  not terms.rate.value.is_zero() and match terms.sources {
+    :others => sources.any(source => source != matcher)
+    :named(_, sponsors) => sponsors.any(source => sources.has(source))
+  }
+}
+
+// Some of the members rise, and nobody else does. The rises call for rises that are at least as
+// large, with no help from the public and no cap in the way.
+spec fn feeds_itself(campaign: Campaign, members: [Size], rises: Plan) -> Bool {
+  rises.is_well_formed(campaign)
+    and (any sponsor in 0..rises.gifts.size { rises.gift(sponsor) > 0 })
+    and every sponsor, pledge in campaign.pledges {
+      if rises.gift(sponsor) > 0 {
+        members.has(sponsor)
+          and pledge.gift is :matching(terms)
+          and terms.cap is none
+          and rises.gift(sponsor) * terms.rate.value.denominator.value()
+            <= rises.matched(0, sponsor, terms.sources) * terms.rate.value.numerator.value()
+      }
+    }
+}
+
+fn check_feeds_itself(campaign: Campaign, members: [Size], rises: Gifts) -> Bool {
+  proved require rises.public.value() == 0 and rises.by_sponsor.size == campaign.pledges.size
+
+  claim if result { feeds_itself(campaign, members, rises.plan()) }
+
+  group = Set.of(members)
+  for sponsor, rise in rises.by_sponsor {
+    if rise.is_zero() { continue }
+    :matching(terms) = campaign.pledges[sponsor].gift else return false
+    if not group.has(sponsor) or terms.cap is not none { return false }
+
+    rate = terms.rate.value
+    called_for = rises.matched(sponsor, terms.sources).mul(rate.numerator)
+    if called_for.compare(rise.mul(rate.denominator)) < 0 { return false }
+  }
+
+  rises.by_sponsor.any(rise => not rise.is_zero())
+}
