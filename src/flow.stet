@@ -35,8 +35,7 @@ pub fn Flow.new(campaign: Campaign, in_force: [Bool]) -> Flow {
   }
 
   links = Graph.from_edges(pool + 1, edges) else panic("a pledge only names sponsors that exist")
-  givers = links.reachable(starts).filter(node => node < public).map(node => Size(node))
-  Flow { graph: links, givers }
+  Flow { graph: links, givers: sponsors_among(campaign, links.reachable(starts)) }
 }
 
 fn promises_nothing(pledge: Pledge) -> Bool {
@@ -44,17 +43,42 @@ fn promises_nothing(pledge: Pledge) -> Bool {
     or (pledge.gift is :matching(terms) and terms.rate.value.is_zero())
 }
 
-// Returns each group of two or more uncapped givers who match one another, directly or through
-// the rest of the group.
-pub fn Flow.uncapped_circles(self, campaign: Campaign) -> List<List<Size>> {
+// Two or more uncapped givers who match one another, directly or through the rest of the circle.
+// Both lists have all of them, and start with the same one.
+pub data Circle {
+  // After the first, each matches someone earlier.
+  downstream: List<Size> = [],
+  // After the first, each is matched by someone earlier.
+  upstream: List<Size> = [],
+}
+
+pub fn Circle.members(self) -> List<Size> { @downstream.sorted() }
+
+pub fn Flow.uncapped_circles(self, campaign: Campaign) -> List<Circle> {
   is_capped = campaign.pledges.map(pledge => pledge.cap() is not none)
   circle_of =
     @graph.filter_edges((from, _) => from >= is_capped.size or not is_capped[from]).cycles()
 
-  var circles = Map<Int, List<Size>>()
+  var circles = Map<Int, Circle>(), firsts = List<Int>()
   for sponsor in @givers.sorted() {
-    if circle_of[sponsor] is some(circle) { circles.get_or_insert(circle, []).push(sponsor) }
+    if circle_of[sponsor] is some(id) and not circles.has(id) {
+      circles[id] = Circle {}
+      firsts.push(sponsor)
+    }
   }
 
-  circles.values().filter(circle => circle.size > 1)
+  within = @graph.filter_edges((from, edge) => circle_of[from] == circle_of[edge.target])
+  for sponsor in sponsors_among(campaign, within.reachable(firsts)) {
+    if circle_of[sponsor] is some(id) { circles[id].downstream.push(sponsor) }
+  }
+
+  for sponsor in sponsors_among(campaign, within.reversed().reachable(firsts)) {
+    if circle_of[sponsor] is some(id) { circles[id].upstream.push(sponsor) }
+  }
+
+  circles.values().filter(circle => circle.downstream.size > 1)
+}
+
+fn sponsors_among(campaign: Campaign, nodes: [u32]) -> List<Size> {
+  nodes.filter(node => node < campaign.pledges.size).map(node => Size(node))
 }

@@ -31,5 +31,13 @@ test "a circle is uncapped pledges that match one another, and that money reache
     Dry: match 1% of Drier
     Drier: match 1% of Dry
     """)
-  expect Flow(campaign, [true; 7]).uncapped_circles(campaign) == [[0, 1]]
+  expect Flow(campaign, [true; 7]).uncapped_circles(campaign).map(circle => circle.members())
+    == [[0, 1]]
+}
+
+test "a circle is listed both with the money and against it" {
+  campaign =
+    read_campaign("public: 1\nA: match 1% of public + B\nB: match 1% of C\nC: match 1% of A")
+  expect Flow(campaign, [true; 3]).uncapped_circles(campaign)
+    == [Circle { downstream: [0, 2, 1], upstream: [0, 1, 2] }]
 }

@@ -1,21 +1,23 @@
 // Finds the lowest gifts that keep a given set of pledges.
 import ./campaign { Campaign, Match }
-import ./flow { Flow }
+import ./flow { Circle, Flow }
 import ./gifts { Gifts }
 import ./linear { Equation }
 import ./ratio { Ratio }
 
 // A group of uncapped pledges that would drive each other up forever. If each member's gift goes up
-// by their rise, their pledge calls for at least that much more again.
-pub data Runaway { members: List<Size>, rises: List<Ratio> }
+// by their rise, their pledge calls for at least that much more again. The rises are in the order
+// of the circle's members.
+pub data Runaway { circle: Circle, rises: List<Ratio> }
 
 // Whether a circle runs away depends only on its rates, once any money reaches it.
 pub fn find_runaways(campaign: Campaign, flow: Flow) -> List<Runaway> {
   zeros = List.filled(campaign.pledges.size, Ratio.zero())
   var runaways = List<Runaway>()
   for circle in flow.uncapped_circles(campaign) {
-    _ = solve_for(campaign, circle, zeros) catch divergence {
-      runaways.push(Runaway { members: circle, rises: divergence.rises[..circle.size] })
+    members = circle.members()
+    _ = solve_for(campaign, members, zeros) catch divergence {
+      runaways.push(Runaway { circle, rises: divergence.rises[..members.size] })
     }
   }
 

@@ -5,7 +5,7 @@ import ./flow { Flow }
 import ./gifts { Gifts }
 import ./matching
 import ./money { Money }
-import ./promises { cannot_be_kept, is_goal_met }
+import ./promises { is_goal_met, runs_away }
 import ./runaway_audit
 
 pub type Outcome {
@@ -40,7 +40,7 @@ pub fn Outcome.new(campaign: Campaign, in_force: [Bool]) -> Outcome {
   }
 
   claim if fails found {
-    every group in found.groups { cannot_be_kept(campaign, in_force, group) }
+    every group in found.groups { runs_away(campaign, in_force, group) }
   }
 
   flow = Flow(campaign, in_force)
@@ -50,7 +50,7 @@ pub fn Outcome.new(campaign: Campaign, in_force: [Bool]) -> Outcome {
       panic("the solver's runaways are wrong")
     }
 
-    fail Runaways { groups: runaways.map(runaway => runaway.members) }
+    fail Runaways { groups: runaways.map(runaway => runaway.circle.members()) }
   }
 
   gifts = matching.lowest_gifts(campaign, flow)

@@ -88,6 +88,40 @@ pub spec fn Plan.is_lowest(self, campaign: Campaign, in_force: [Bool]) -> Bool {
   }
 }
 
+// The group's pledges are in force and uncapped, and would drive each other up forever.
+pub spec fn runs_away(campaign: Campaign, in_force: [Bool], group: [Size]) -> Bool {
+  (every member in group {
+    in_force.get(member) == true and is_uncapped_match(campaign, member)
+  })
+    and is_circle(campaign, group)
+    and cannot_be_kept(campaign, in_force, group)
+}
+
+pub spec fn is_uncapped_match(campaign: Campaign, sponsor: Int) -> Bool {
+  campaign.pledges.get(sponsor) is some(pledge)
+    and pledge.gift is :matching(terms)
+    and terms.cap is none
+}
+
+// However the group is split in two, each side drives the other. So it has no bystander, who only
+// feeds the rest or only follows them.
+pub spec fn is_circle(campaign: Campaign, group: [Size]) -> Bool {
+  group.size > 1 and every side: List<Size> {
+    if splits(group, side) { is_driven_by_the_rest(campaign, group, side) }
+  }
+}
+
+pub spec fn splits(group: [Size], side: [Size]) -> Bool {
+  (any member in group { side.has(member) }) and (any member in group { not side.has(member) })
+}
+
+pub spec fn is_driven_by_the_rest(campaign: Campaign, group: [Size], side: [Size]) -> Bool {
+  any matcher in group {
+    side.has(matcher)
+      and any source in group { not side.has(source) and drives(campaign, source, matcher) }
+  }
+}
+
 // The plan keeps the group's pledges. Any other pledge in force is let off if it gives anything.
 pub spec fn Plan.keeps_group(self, campaign: Campaign, in_force: [Bool], group: [Size]) -> Bool {
   @is_well_formed(campaign) and every sponsor in 0..in_force.size {

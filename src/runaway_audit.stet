@@ -2,10 +2,14 @@
 part proofs/runaway
 
 import ./campaign { Campaign, Pledge, Sources }
+import ./flow { Circle }
 import ./gifts { Gifts }
 import ./matching { Runaway }
 import ./money { Money }
-import ./promises { Plan, cannot_be_kept, drives, matches_public, source_is_matched }
+import ./promises {
+  Plan, cannot_be_kept, drives, is_circle, is_driven_by_the_rest, is_uncapped_match, matches_public,
+  runs_away, splits, source_is_matched,
+}
 import ./proofs/scaling {
   Scaling, excesses_add_up, most_shrunk, none_shrinks_more, share_has_excess,
 }
@@ -14,19 +18,24 @@ import ./ratio { Ratio }
 // `givers` is the order in which money is said to reach the sponsors.
 pub fn approves(campaign: Campaign, in_force: [Bool], runaways: [Runaway], givers: [Size]) -> Bool {
   claim if result {
-    every runaway in runaways { cannot_be_kept(campaign, in_force, runaway.members) }
+    every runaway in runaways { runs_away(campaign, in_force, runaway.circle.members()) }
   }
 
   if not check_money_reaches(campaign, in_force, givers) { return false }
   reached = Set.of(givers)
   for runaway in runaways {
-    if not runaway.members.all(member => reached.has(member)) { return false }
+    members = runaway.circle.members()
+    if not members.all(member => reached.has(member) and campaign.pledges[member].cap() is none) {
+      return false
+    }
+
+    if not check_circle(campaign, runaway.circle) { return false }
 
     var cents = List.filled(campaign.pledges.size, Ratio.zero())
-    for index, member in runaway.members { cents[member] = runaway.rises[index] }
+    for index, member in members { cents[member] = runaway.rises[index] }
     rises = Gifts(Money.zero(), cents)
-    if not check_feeds_itself(campaign, runaway.members, rises) { return false }
-    proof fed_rise_never_ends(campaign, in_force, givers, runaway.members, rises.plan())
+    if not check_feeds_itself(campaign, members, rises) { return false }
+    proof fed_rise_never_ends(campaign, in_force, givers, members, rises.plan())
   }
 
   true
@@ -84,6 +93,78 @@ fn is_driven_by_any(campaign: Campaign, matcher: Size, sources: Set<Size>) -> Bo
     :others => sources.any(source => source != matcher)
     :named(_, sponsors) => sponsors.any(source => sources.has(source))
   }
+}
+
+fn check_circle(campaign: Campaign, circle: Circle) -> Bool {
+  claim if result { is_circle(campaign, circle.members()) }
+
+  Circle { downstream, upstream } = circle
+  if downstream.size < 2 or downstream.first() != upstream.first() { return false }
+  if downstream.sorted() != upstream.sorted() { return false }
+  if not check_downstream(campaign, downstream) or not check_upstream(campaign, upstream) {
+    return false
+  }
+
+  proof two_way_order_is_circle(campaign, circle.members(), downstream, upstream)
+  true
+}
+
+spec fn leads_downstream(campaign: Campaign, order: [Size]) -> Bool {
+  every at in 1..order.size {
+    any earlier in 0..at { drives(campaign, order[earlier], order[at]) }
+  }
+}
+
+fn check_downstream(campaign: Campaign, order: [Size]) -> Bool {
+  claim if result { leads_downstream(campaign, order) }
+
+  var earlier = Set<Size>()
+  for at, member in order {
+    invariant every source in earlier { order[..at].has(source) }
+    invariant leads_downstream(campaign, order[..at])
+
+    if at > 0 and not is_driven_by_any(campaign, member, earlier) { return false }
+    earlier.add(member)
+  }
+
+  true
+}
+
+spec fn leads_upstream(campaign: Campaign, order: [Size]) -> Bool {
+  every at in 1..order.size {
+    any earlier in 0..at { drives(campaign, order[at], order[earlier]) }
+  }
+}
+
+fn check_upstream(campaign: Campaign, order: [Size]) -> Bool {
+  claim if result { leads_upstream(campaign, order) }
+
+  // The sponsors whom an earlier member names, and an earlier member who matches all the others.
+  var named = Set<Size>(), matches_all: Size? = none
+  for at, member in order {
+    invariant every source in named {
+      any earlier in 0..at { drives(campaign, source, order[earlier]) }
+    }
+
+    invariant if matches_all is some(matcher) {
+      order[..at].has(matcher)
+        and every source in order { source == matcher or drives(campaign, source, matcher) }
+    }
+
+    invariant leads_upstream(campaign, order[..at])
+
+    is_matched = named.has(member) or (matches_all is some(matcher) and matcher != member)
+    if at > 0 and not is_matched { return false }
+
+    :matching(terms) = campaign.pledges[member].gift else return false
+    if terms.rate.value.is_zero() { return false }
+    match terms.sources {
+      :others => matches_all = member
+      :named(_, sponsors) => named.extend(sponsors)
+    }
+  }
+
+  true
 }
 
 // Some of the members rise, and nobody else does. The rises call for rises that are at least as

@@ -1,9 +1,11 @@
 import ./helpers { fraction }
 import ./parse { read_campaign }
 
+const pair = Circle { downstream: [0, 1], upstream: [0, 1] }
+
 // Offers A and B as a runaway with these rises. Money is said to reach A first.
 fn approves_pair(text: Text, rises: [Int] = [1, 1], in_force: [Bool] = [true, true]) -> Bool {
-  runaway = Runaway { members: [0, 1], rises: rises.map(rise => fraction(rise)) }
+  runaway = Runaway { circle: pair, rises: rises.map(rise => fraction(rise)) }
   approves(read_campaign(text), in_force, [runaway], [0, 1])
 }
 
@@ -37,7 +39,27 @@ test "a pledge that isn't in force isn't approved" {
 test "a sponsor who promised nothing isn't where the money came from" {
   feeder = each("give 0", "match 0% of public", "match 50% of public up to 0", "give 1")
   campaign = read_campaign("public: 1\nA: match 100% of B + C\nB: match 100% of A\nC: {feeder}")
-  runaway = Runaway { members: [0, 1], rises: [fraction(1), fraction(1)] }
+  runaway = Runaway { circle: pair, rises: [fraction(1), fraction(1)] }
   expect approves(campaign, [true; 3], [runaway], [2, 0, 1]) == (feeder == "give 1")
   expect not approves(campaign, [true; 3], [runaway], [])
+}
+
+test "a third sponsor is approved as part of a runaway only if they both drive it and follow it" {
+  drives_it = each(true, false)
+  follows_it = each(true, false)
+  campaign = read_campaign("""
+    public: 1
+    A: match 100% of public + B{if drives_it { " + C" } else { "" }}
+    B: match 100% of A
+    C: match 1% of {if follows_it { each("others", "public + B") } else { "public" }}
+    """)
+
+  orders: List<List<Size>> = [[0, 1, 2], [0, 2, 1], [1, 0, 2], [1, 2, 0], [2, 0, 1], [2, 1, 0]]
+  rises = [fraction(1), fraction(1), fraction(0)]
+  is_approved = orders.any(downstream => orders.any(upstream => {
+    runaway = Runaway { circle: Circle { downstream, upstream }, rises }
+    approves(campaign, [true; 3], [runaway], [0, 1, 2])
+  }))
+
+  expect is_approved == (drives_it and follows_it)
 }

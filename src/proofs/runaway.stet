@@ -99,3 +99,44 @@ proof fn matched_exceeds_rises(scaling: Scaling, public: Int, giver: Int, source
 
   excesses_add_up(scaling, scaling.other.matched_sponsors(giver, sources))
 }
+
+// A side that lacks the first member has an earliest member downstream, whom the other side drives.
+// If it has the first member, the other side has an earliest member upstream, who drives it.
+proof fn two_way_order_is_circle(
+  campaign: Campaign,
+  group: [Size],
+  downstream: [Size],
+  upstream: [Size],
+) {
+  require is_permutation(group, downstream) and is_permutation(group, upstream)
+  require group.size > 1 and downstream.first() == upstream.first()
+  require leads_downstream(campaign, downstream) and leads_upstream(campaign, upstream)
+
+  claim is_circle(campaign, group)
+
+  prove every side: List<Size> {
+    if splits(group, side) { is_driven_by_the_rest(campaign, group, side) }
+  } by {
+    if side.has(downstream[0]) {
+      prove any member in upstream { not side.has(member) }
+      if upstream.find_where(member => not side.has(member)) is some(at) {
+        prove at > 0 and group.has(upstream[at])
+        prove any earlier in 0..at {
+          side.has(upstream[earlier])
+            and group.has(upstream[earlier])
+            and drives(campaign, upstream[at], upstream[earlier])
+        }
+      }
+    } else {
+      prove any member in downstream { side.has(member) }
+      if downstream.find_where(member => side.has(member)) is some(at) {
+        prove at > 0 and group.has(downstream[at])
+        prove any earlier in 0..at {
+          not side.has(downstream[earlier])
+            and group.has(downstream[earlier])
+            and drives(campaign, downstream[earlier], downstream[at])
+        }
+      }
+    }
+  }
+}
