@@ -4,6 +4,7 @@
 - **Can a sponsor make several pledges?** The spec speaks of a sponsor's cap and bill in the singular, so each makes one, and a repeated name is refused. Two pledges under two names are two sponsors, and match each other like any others.
 - **Who is part of a runaway?** All the uncapped pledges that match one another, directly or through other uncapped pledges, even one so small that the rest would run away without it. Often no one member is to blame, as when three sponsors each match half of the others. A pledge that is still waiting for its goal is no part of it.
 - **What if a goal unlocks a runaway, and isn't met once the runaway is unbilled?** No outcome is consistent then. The pledges stay named and unbilled, and the rest are settled as if those had never been made. So one more donation can lower the total.
+- **Is a circle named if only a runaway's money reaches it?** It would drive itself up forever as promised, yet no money reaches it once the runaway is unbilled. It's named if that money reaches it before, or just when, the runaway that feeds it is found. If it's still waiting for a goal then, it isn't. Its members owe nothing either way.
 
 ## Rules that must always hold
 1. No sponsor is billed above their cap.

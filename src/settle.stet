@@ -4,7 +4,7 @@ part proofs/goals
 import ./campaign { Campaign }
 import ./money { Money }
 import ./outcome { Outcome }
-import ./promises { Plan, is_goal_met }
+import ./promises { Plan, is_goal_met, runs_away }
 
 pub data Settlement {
   outcome: Outcome,
@@ -25,6 +25,7 @@ pub fn settle(campaign: Campaign) -> Settlement {
 
   // A pledge never helps trigger its own threshold.
   claim goals_were_met(campaign, result.outcome.in_force)
+  claim goals_were_met_in_turn(campaign, result.outcome.in_force)
 
   // If a sponsor is billed at all, the announced amounts less that bill meet their goal.
   claim every sponsor, bill in result.outcome.bills {
@@ -55,8 +56,18 @@ pub fn settle(campaign: Campaign) -> Settlement {
     }
   }
 
+  // Nobody is named but those who would really drive each other up forever.
+  claim are_rightly_named(campaign, result.runaways)
+
+  // No sponsor who set a limit is let off their bill as a runaway.
+  claim every sponsor, pledge in campaign.pledges {
+    if result.is_runaway(sponsor) { pledge.gift is :matching(terms) and terms.cap is none }
+  }
+
   var runaways = List<List<Size>>()
   loop {
+    invariant are_rightly_named(campaign, runaways)
+
     settlement = settle_without(campaign, runaways) catch found {
       // Start again, since a goal may have been met by money that's no longer billed.
       runaways.extend(found.groups)
@@ -75,11 +86,21 @@ fn settle_without(campaign: Campaign, runaways: [List<Size>]) -> Settlement {
   claim if succeeds {
     result.outcome.follows_from(campaign)
       and goals_were_met(campaign, result.outcome.in_force)
+      and goals_were_met_in_turn(campaign, result.outcome.in_force)
+      and result.runaways == runaways
       and result.leaves_nobody_out(campaign)
       and result.is_lowest(campaign)
       and every sponsor, is_in_force in result.outcome.in_force {
         not (is_in_force and result.is_runaway(sponsor))
       }
+  }
+
+  claim if fails found {
+    any in_force: List<Bool> {
+      goals_were_met_in_turn(campaign, in_force)
+        and (every group in runaways { is_out_of_force(in_force, group) })
+        and every group in found.groups { runs_away(campaign, in_force, group) }
+    }
   }
 
   count = campaign.pledges.size
@@ -91,6 +112,7 @@ fn settle_without(campaign: Campaign, runaways: [List<Size>]) -> Settlement {
   var unlocked_by: List<Money?> = List.filled(count, none)
   loop {
     invariant in_force.size == count and goals_were_met(campaign, in_force)
+    invariant goals_were_met_in_turn(campaign, in_force)
     invariant are_unavoidable(campaign, runaways, in_force)
     invariant every each in 0..count {
       if is_runaway[each] {
@@ -120,6 +142,7 @@ fn settle_without(campaign: Campaign, runaways: [List<Size>]) -> Settlement {
 
     if in_force == outcome.in_force { return Settlement { outcome, unlocked_by, runaways } }
     proof goals_stay_met(campaign, outcome, in_force)
+    proof goals_stay_met_in_turn(campaign, outcome, in_force)
     proof triggered_pledges_bind_every_plan(campaign, runaways, outcome, in_force)
   }
 }
@@ -140,6 +163,44 @@ spec fn goals_were_met(campaign: Campaign, in_force: [Bool]) -> Bool {
           and earlier.in_force.get(sponsor) == false
           and earlier.meets_goal_of(pledge)
       }
+    }
+  }
+}
+
+// Nor do several pledges trigger one another. Among any of those in force, one came first, and
+// needed none of them for its goal.
+spec fn goals_were_met_in_turn(campaign: Campaign, in_force: [Bool]) -> Bool {
+  every group: List<Size> {
+    is_out_of_force(in_force, group)
+      or any first in group { came_in_without(campaign, in_force, first, group) }
+  }
+}
+
+spec fn came_in_without(campaign: Campaign, in_force: [Bool], sponsor: Int, group: [Size]) -> Bool {
+  pledge = campaign.pledges.get(sponsor) else return false
+  in_force.get(sponsor) == true
+    and (pledge.goal is none or any earlier: Outcome {
+      earlier.follows_from(campaign)
+        and is_subset(earlier.in_force, in_force)
+        and is_out_of_force(earlier.in_force, group)
+        and earlier.meets_goal_of(pledge)
+    })
+}
+
+spec fn is_out_of_force(in_force: [Bool], group: [Size]) -> Bool {
+  every member in group { in_force.get(member) != true }
+}
+
+// Each group runs away among pledges whose goals were met. Those leave out each group that was
+// named before it, unless the two ran away at the same time.
+spec fn are_rightly_named(campaign: Campaign, groups: [List<Size>]) -> Bool {
+  every at, group in groups {
+    any in_force: List<Bool> {
+      goals_were_met_in_turn(campaign, in_force)
+        and runs_away(campaign, in_force, group)
+        and every earlier in groups[..at] {
+          is_out_of_force(in_force, earlier) or runs_away(campaign, in_force, earlier)
+        }
     }
   }
 }

@@ -135,3 +135,25 @@ test "a second runaway can be waiting behind a goal" {
     """)
     == "A 0.00; B 0.00; C 0.00; D 0.00; total 10.00; runaway A+B; runaway C+D"
 }
+
+test "two pledges that would run away don't, if each is waiting for the other" {
+  expect settled("""
+    public: 10
+    A: match 100% of others once total reaches 15
+    B: match 100% of others once total reaches 15
+    """)
+    == "A 0.00; B 0.00; total 10.00"
+}
+
+test "a circle that only a runaway's money reaches is named too, if both are in force at once" {
+  campaign = """
+    public: 10
+    A: match 100% of public + B
+    B: match 100% of A
+    C: match 100% of A + D
+    D: match 100% of C
+    """
+  bills = "A 0.00; B 0.00; C 0.00; D 0.00; total 10.00"
+  expect settled(campaign) == "{bills}; runaway A+B; runaway C+D"
+  expect settled("{campaign} once public reaches 10") == "{bills}; runaway A+B"
+}

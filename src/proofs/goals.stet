@@ -61,6 +61,23 @@ proof fn goals_stay_met(campaign: Campaign, earlier: Outcome, in_force: [Bool]) 
   claim goals_were_met(campaign, in_force)
 }
 
+proof fn goals_stay_met_in_turn(campaign: Campaign, earlier: Outcome, in_force: [Bool]) {
+  require earlier.follows_from(campaign) and goals_were_met_in_turn(campaign, earlier.in_force)
+  require is_subset(earlier.in_force, in_force)
+  require every sponsor, pledge in campaign.pledges {
+    if in_force[sponsor] and not earlier.in_force[sponsor] { earlier.meets_goal_of(pledge) }
+  }
+
+  claim goals_were_met_in_turn(campaign, in_force)
+
+  prove every group: List<Size> {
+    is_out_of_force(in_force, group)
+      or any first in group { came_in_without(campaign, in_force, first, group) }
+  } by {
+    cases is_out_of_force(earlier.in_force, group)
+  }
+}
+
 // Any plan that honors every promise raises at least what this outcome does. So it meets the same
 // goals, and has to keep the pledges that they trigger.
 proof fn triggered_pledges_bind_every_plan(
