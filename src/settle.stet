@@ -27,6 +27,22 @@ pub fn settle(campaign: Campaign) -> Settlement {
   claim goals_were_met(campaign, result.outcome.in_force)
   claim goals_were_met_in_turn(campaign, result.outcome.in_force)
 
+  // The amount that's said to have triggered a pledge was really raised without it.
+  claim triggers_are_true(campaign, result.outcome.in_force, result.unlocked_by)
+
+  // That amount meets the goal, and none of it is the sponsor's own bill or money that's unbilled.
+  claim every sponsor, pledge in campaign.pledges {
+    if pledge.goal is some(goal) and result.unlocked_by[sponsor] is some(amount) {
+      is_goal_met(pledge, amount.value(), amount.value()) and match goal.measure {
+        :public => amount == campaign.public
+        :total =>
+          amount.value() + result.outcome.bills[sponsor].value() <= result.outcome.total.value()
+      }
+    }
+  } by {
+    earlier_totals_leave_out_bill(campaign, result.outcome, sponsor)
+  }
+
   // If a sponsor is billed at all, the announced amounts less that bill meet their goal.
   claim every sponsor, bill in result.outcome.bills {
     bill.value() == 0
@@ -87,6 +103,7 @@ fn settle_without(campaign: Campaign, runaways: [List<Size>]) -> Settlement {
     result.outcome.follows_from(campaign)
       and goals_were_met(campaign, result.outcome.in_force)
       and goals_were_met_in_turn(campaign, result.outcome.in_force)
+      and triggers_are_true(campaign, result.outcome.in_force, result.unlocked_by)
       and result.runaways == runaways
       and result.leaves_nobody_out(campaign)
       and result.is_lowest(campaign)
@@ -113,6 +130,7 @@ fn settle_without(campaign: Campaign, runaways: [List<Size>]) -> Settlement {
   loop {
     invariant in_force.size == count and goals_were_met(campaign, in_force)
     invariant goals_were_met_in_turn(campaign, in_force)
+    invariant triggers_are_true(campaign, in_force, unlocked_by)
     invariant are_unavoidable(campaign, runaways, in_force)
     invariant every each in 0..count {
       if is_runaway[each] {
@@ -125,6 +143,7 @@ fn settle_without(campaign: Campaign, runaways: [List<Size>]) -> Settlement {
     outcome = Outcome(campaign, in_force)
     for sponsor, pledge in campaign.pledges {
       invariant in_force.size == count and is_subset(outcome.in_force, in_force)
+      invariant triggers_are_true(campaign, in_force, unlocked_by)
       invariant every each in 0..count {
         in_force[each]
           == (outcome.in_force[each]
@@ -163,6 +182,25 @@ spec fn goals_were_met(campaign: Campaign, in_force: [Bool]) -> Bool {
           and earlier.in_force.get(sponsor) == false
           and earlier.meets_goal_of(pledge)
       }
+    }
+  }
+}
+
+// A pledge has a trigger just when it has a goal and is in force. The trigger is what the goal
+// measures in an outcome of some of the other pledges in force, and it meets that goal.
+spec fn triggers_are_true(campaign: Campaign, in_force: [Bool], triggers: [Money?]) -> Bool {
+  triggers.size == campaign.pledges.size and every sponsor, pledge in campaign.pledges {
+    if pledge.goal is some(goal) and in_force.get(sponsor) == true {
+      any earlier: Outcome {
+        earlier.follows_from(campaign)
+          and is_subset(earlier.in_force, in_force)
+          and earlier.in_force.get(sponsor) == false
+          and earlier.meets_goal_of(pledge)
+          and triggers[sponsor]
+            == if goal.measure is :public { earlier.public } else { earlier.total }
+      }
+    } else {
+      triggers[sponsor] is none
     }
   }
 }

@@ -10,7 +10,14 @@ proof fn goal_is_still_met(campaign: Campaign, announced: Outcome, sponsor: Size
   }
 
   prove if bill > 0 { announced.in_force[sponsor] }
-  prove every earlier: Outcome {
+  earlier_totals_leave_out_bill(campaign, announced, sponsor)
+}
+
+proof fn earlier_totals_leave_out_bill(campaign: Campaign, announced: Outcome, sponsor: Size) {
+  require announced.follows_from(campaign) and sponsor < campaign.pledges.size
+
+  spec bill = announced.bills[sponsor].value()
+  claim every earlier: Outcome {
     if earlier.follows_from(campaign)
         and is_subset(earlier.in_force, announced.in_force)
         and earlier.in_force.get(sponsor) == false {
