@@ -2,37 +2,89 @@
 import unicode
 import ./campaign { Campaign, Pledge }
 import ./money { Money }
-import ./settle { Settlement, settle }
+import ./settle { Settlement, more_public_money_lowers_no_bill, settle }
+
+// How far an amount goes up or down.
+data Change { is_loss: Bool, amount: Money } where not (is_loss and amount.is_zero())
+
+spec fn Change.value(self) -> Int {
+  if @is_loss { -@amount.value() } else { @amount.value() }
+}
+
+fn Change.between(before: Money, after: Money) -> Change {
+  claim result.value() == after.value() - before.value()
+
+  Change { is_loss: after.is_below(before), amount: after.distance(before) }
+}
+
+data Row { sponsor: Size, change: Change, note: Text? }
+
+pub type Forecast { donation: Money, headline: Change, total: Money, rows: List<Row> }
+  // The donation and the sponsors' rows sum to the headline.
+  claim @headline.value() == @donation.value() + @rows.sum(row => row.change.value())
 
 // The whole campaign is settled again, since no multiplier holds across a cap or a goal.
-pub fn forecast(campaign: Campaign, before: Settlement, donation: Money) -> Text {
-  after = settle(Campaign { ..campaign, public: campaign.public.add(donation) })
+pub fn Forecast.new(campaign: Campaign, before: Settlement, donation: Money) -> Forecast {
+  proved require settle(campaign) returns _ and before == settle(campaign)
 
-  var rows: List<List<Text>> = [["  The donation", "+{donation}"]]
-  for sponsor, pledge in campaign.pledges {
-    old_bill = before.outcome.bills[sponsor]
-    new_bill = after.outcome.bills[sponsor]
-    note = turning_point(pledge, sponsor, before, after)
-    if old_bill == new_bill and note is none { continue }
-    var row: List<Text> = ["  {pledge.sponsor}", signed_change(old_bill, new_bill)]
-    if note is some(words) { row.push(words) }
-    rows.push(row)
+  // What the donation is said to add is what it would really add.
+  claim result.donation == donation
+    and result.compares(before, settle(with_donation(campaign, donation)))
+
+  // A donation only lowers a bill, or adds less than itself, if it starts a runaway.
+  claim if settle(with_donation(campaign, donation)).names_no_more_than(before) {
+    result.headline.value() >= donation.value()
+      and every row in result.rows { not row.change.is_loss }
   }
 
-  headline(donation, before.outcome.total, after.outcome.total)
-    + unicode.format_table(rows, [:left, :right])
+  after = settle(with_donation(campaign, donation))
+  proof more_public_money_lowers_no_bill(campaign, before, with_donation(campaign, donation), after)
+
+  var rows = List<Row>()
+  for sponsor, pledge in campaign.pledges {
+    invariant rows.sum(row => row.change.value())
+      == after.outcome.bills[..sponsor].sum(bill => bill.value())
+        - before.outcome.bills[..sponsor].sum(bill => bill.value())
+    invariant lists_changes(rows, before, after, sponsor)
+
+    change = Change.between(before.outcome.bills[sponsor], after.outcome.bills[sponsor])
+    note = turning_point(pledge, sponsor, before, after)
+    if not change.amount.is_zero() or note is not none { rows.push(Row { sponsor, change, note }) }
+  }
+
+  total = after.outcome.total
+  Forecast { donation, headline: Change.between(before.outcome.total, total), total, rows }
 }
 
-fn headline(donation: Money, before: Money, after: Money) -> Text {
-  // The total can fall, if the donation triggers a runaway.
-  verb = if after.is_below(before) { "lose" } else { "add" }
-  "One more public donation of {donation} would {verb} {after.distance(before)}, "
-    + "for a total of {after}:\n"
+fn with_donation(campaign: Campaign, donation: Money) -> Campaign {
+  claim result.pledges == campaign.pledges
+  claim result.public.value() == campaign.public.value() + donation.value()
+
+  Campaign { ..campaign, public: campaign.public.add(donation) }
 }
 
-fn signed_change(before: Money, after: Money) -> Text {
-  sign = if after.is_below(before) { "-" } else { "+" }
-  "{sign}{after.distance(before)}"
+spec fn Forecast.compares(self, before: Settlement, after: Settlement) -> Bool {
+  @total == after.outcome.total
+    and @headline.value() == after.outcome.total.value() - before.outcome.total.value()
+    and lists_changes(@rows, before, after, after.outcome.bills.size)
+}
+
+// Each of the first `count` sponsors whose bill changes has one row, which has that change.
+spec fn lists_changes(rows: [Row], before: Settlement, after: Settlement, count: Int) -> Bool {
+  (every row in rows {
+    row.sponsor < count
+      and row.change.value() == billed(after, row.sponsor) - billed(before, row.sponsor)
+  })
+    and (every at in 1..rows.size { rows[at - 1].sponsor < rows[at].sponsor })
+    and every sponsor in 0..count {
+      billed(after, sponsor) == billed(before, sponsor)
+        or any row in rows { row.sponsor == sponsor }
+    }
+}
+
+spec fn billed(settlement: Settlement, sponsor: Int) -> Int {
+  bill = settlement.outcome.bills.get(sponsor) else return 0
+  bill.value()
 }
 
 // What the donation does to this pledge, beyond changing its amount.
@@ -51,4 +103,23 @@ fn turning_point(pledge: Pledge, sponsor: Size, before: Settlement, after: Settl
   } else {
     none
   }
+}
+
+pub fn Forecast.explain(self, campaign: Campaign) -> Text {
+  var table: List<List<Text>> = [["  The donation", "+{@donation}"]]
+  for row in @rows {
+    sign = if row.change.is_loss { "-" } else { "+" }
+    var cells: List<Text> = [
+      "  {campaign.pledges[row.sponsor].sponsor}",
+      "{sign}{row.change.amount}",
+    ]
+    if row.note is some(words) { cells.push(words) }
+    table.push(cells)
+  }
+
+  // The total can fall, if the donation triggers a runaway.
+  verb = if @headline.is_loss { "lose" } else { "add" }
+  "One more public donation of {@donation} would {verb} {@headline.amount}, "
+    + "for a total of {@total}:\n"
+    + unicode.format_table(table, [:left, :right])
 }

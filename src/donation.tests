@@ -3,7 +3,7 @@ import ./parse { read_campaign }
 
 fn forecast_of_ten(text: Text) -> Text {
   campaign = read_campaign(text)
-  forecast(campaign, settle(campaign), cents(1_000)).trim_end()
+  Forecast(campaign, settle(campaign), cents(1_000)).explain(campaign).trim_end()
 }
 
 test "a donation is only matched as far as the cap" {
@@ -37,5 +37,24 @@ test "a donation that triggers a runaway is shown to lose money" {
       A             -100.00  runs away, and is left unbilled
       B               +0.00  runs away, and is left unbilled
       C               -5.00  is no longer triggered
+    """
+}
+
+test "a donation can end a runaway, by starting one that takes away the money for its goal" {
+  campaign = """
+    public: 95
+    A: match 100% of public + B
+    B: match 100% of A once public reaches 100
+    C: match 100% of public + D
+    D: match 100% of C once total reaches 330
+    E: give 50 once total reaches 250
+    """
+  expect forecast_of_ten(campaign) == """
+    One more public donation of 10.00 would add 20.00, for a total of 210.00:
+      The donation   +10.00
+      A              -95.00  runs away, and is left unbilled
+      B               +0.00  runs away, and is left unbilled
+      C             +105.00  no longer runs away
+      D               +0.00  no longer runs away
     """
 }

@@ -4,7 +4,7 @@
 import cli
 import io
 import system
-import ./donation
+import ./donation { Forecast }
 import ./money { Money }
 import ./parse
 import ./report
@@ -50,7 +50,7 @@ fn main() -> u8 {
   settlement = settle(campaign)
   output = report.statement(campaign, settlement)
     + "\n"
-    + donation.forecast(campaign, settlement, options.donation)
+    + Forecast(campaign, settlement, options.donation).explain(campaign)
   io.with_stdout(print => print(output)) catch e {
     return complain(lost_output, "the output is incomplete: {e}")
   }

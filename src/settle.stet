@@ -259,6 +259,12 @@ spec fn Settlement.is_lowest(self, campaign: Campaign) -> Bool {
   }
 }
 
+pub spec fn Settlement.names_no_more_than(self, other: Settlement) -> Bool {
+  every group in @runaways {
+    every member in group { other.is_runaway(member) }
+  }
+}
+
 // The plan keeps each pledge whose goal it meets, apart from the runaways'.
 spec fn honors_every_promise(plan: Plan, campaign: Campaign, runaways: [List<Size>]) -> Bool {
   public = campaign.public.value()

@@ -50,6 +50,43 @@ proof fn more_pledges_lower_no_bill(campaign: Campaign, earlier: Outcome, later:
   }
 }
 
+// The richer campaign's gifts honor every promise of the poorer one, whose own are the lowest to.
+pub proof fn more_public_money_lowers_no_bill(
+  poorer: Campaign,
+  low: Settlement,
+  richer: Campaign,
+  high: Settlement,
+) {
+  require richer.pledges == poorer.pledges and richer.public.value() >= poorer.public.value()
+  require low.outcome.follows_from(poorer) and low.is_lowest(poorer)
+  require high.outcome.follows_from(richer) and high.leaves_nobody_out(richer)
+
+  claim if high.names_no_more_than(low) {
+    every sponsor, bill in low.outcome.bills { bill.value() <= high.outcome.bills[sponsor].value() }
+  }
+
+  if high.names_no_more_than(low) {
+    lower = low.outcome.gifts.plan()
+    higher = high.outcome.gifts.plan()
+    prove higher.billed_cents() == high.outcome.sponsors_total.value()
+    prove every sponsor in 0..poorer.pledges.size {
+      if higher.gives_enough(richer, sponsor) { higher.gives_enough(poorer, sponsor) }
+    }
+
+    prove honors_every_promise(higher, poorer, low.runaways)
+    prove every sponsor in 0..low.outcome.bills.size {
+      lower.whole_cents(sponsor) <= higher.whole_cents(sponsor)
+    } by {
+      rounding_keeps_order(
+        lower.gift(sponsor),
+        lower.parts_per_cent,
+        higher.gift(sponsor),
+        higher.parts_per_cent,
+      )
+    }
+  }
+}
+
 proof fn rounding_keeps_order(a: Int, b: Int, c: Int, d: Int) {
   require a >= 0 and b > 0 and c >= 0 and d > 0 and a * d <= c * b
 
