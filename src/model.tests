@@ -2,13 +2,7 @@
 // way that the sponsors could stand, and keeps the lowest outcome that fits every promise.
 import random
 import ./helpers { cents }
-import ./parse { read_campaign }
-import ./settle { Settlement, settle }
-
-// Amounts are in cents, and rates in sixths. A lump sum has no rate, and `cap` is its amount.
-data Promise { sixths: Int?, has_public: Bool, matches: List<Bool>, cap: Int?, target: Target? }
-data Target { is_public: Bool, is_strict: Bool, amount: Int }
-data World { public: Int, promises: List<Promise> }
+import ./worlds { World, for_each_world, random_world, total_cents }
 
 // Each sponsor gives their numerator over the denominator.
 data Fractions { numerators: List<Int>, denominator: Int }
@@ -73,8 +67,6 @@ fn World.is_kept(self, i: Int, gifts: Fractions) -> Bool {
   gifts.numerators[i] >= 0 and 6 * gifts.numerators[i] == min(limit, sixths * base)
 }
 
-fn World.everyone(self) -> List<Int> { List.filled_by(@promises.size, i => Int(i)) }
-
 // Returns none if no outcome keeps all of the active promises.
 fn World.lowest_bills(self, active: [Int]) -> List<Int>? {
   var consistent = List<Fractions>()
@@ -111,12 +103,6 @@ fn World.runs_away(self, i: Int, active: [Int]) -> Bool {
   tamed.lowest_bills(active) is none
 }
 
-fn World.is_target_met(self, i: Int, total: Int) -> Bool {
-  target = @promises[i].target else return true
-  progress = if target.is_public { @public } else { total }
-  progress > target.amount or (progress == target.amount and not target.is_strict)
-}
-
 fn World.expected(self, unbilled: [Int]) -> Expected {
   billable = @everyone().filter(i => not unbilled.has(i))
   var active = billable.filter(i => @promises[i].target is none)
@@ -129,83 +115,19 @@ fn World.expected(self, unbilled: [Int]) -> Expected {
   }
 }
 
-// The amounts are small, so that ties and parts of a cent are common.
-fn random_world(edit rng: random.Rng) -> World {
-  count = 2 + rng.below(3)
-  var promises = List<Promise>()
-  for i in 0..count {
-    is_lump = rng.below(5) == 0
-    matches = List.filled_by(count, j => j != i and rng.below(3) > 0)
-    target = Target {
-      is_public: rng.below(5) == 0,
-      is_strict: rng.below(2) == 0,
-      amount: rng.below(25),
-    }
-
-    promises.push(Promise {
-      sixths: if is_lump { none } else { rng.below(11) },
-      has_public: not matches.has(true) or rng.below(3) > 0,
-      matches,
-      cap: if is_lump or rng.below(2) == 0 { rng.below(30) } else { none },
-      target: if rng.below(3) == 0 { target } else { none },
-    })
-  }
-
-  World { public: rng.below(10), promises }
-}
-
-fn Promise.gift_text(self) -> Text {
-  cap = @cap.map(amount => "{cents(amount)}") else ""
-  sixths = @sixths else return "give {cap}"
-  var sources: List<Text> = if @has_public { ["public"] } else { [] }
-  for j, is_matched in @matches {
-    if is_matched { sources.push("S{j}") }
-  }
-
-  whose = if sources.size == @matches.size { "others" } else { sources.join(" + ") }
-  "match {sixths}/6 of {whose}" + if cap.is_empty() { "" } else { " up to {cap}" }
-}
-
-fn Promise.goal_text(self) -> Text {
-  target = @target else return ""
-  measure = if target.is_public { "public" } else { "total" }
-  " once {measure} {if target.is_strict { "passes" } else { "reaches" }} {cents(target.amount)}"
-}
-
-// Writes the world as a campaign file, and settles that with the real code.
-fn World.settled(self) -> Settlement {
-  var text = "public: {cents(@public)}\n"
-  for i, promise in @promises {
-    text.add("S{i}: {promise.gift_text()}{promise.goal_text()}\n")
-  }
-
-  settle(read_campaign(text))
-}
-
-fn total_cents(settlement: Settlement) -> Int {
-  settlement.outcome.total.cents.to_integer().to_int() else panic("a world's amounts are small")
-}
-
-const worlds_per_seed = 10
-
-fn for_each_world(seed: u32, check: fn(World)) {
-  var rng = random.new(seed)
-  for _ in 0..worlds_per_seed { check(random_world(edit rng)) }
-}
-
 test "the bills, the total and the runaways are the model's" (seed: u32) {
-  for_each_world(seed, world => {
+  for_each_world(seed, random_world, world => {
     expected = world.expected([])
     settlement = world.settled()
     expect settlement.outcome.bills == expected.bills.map(bill => cents(bill))
-    expect total_cents(settlement) == world.public + expected.bills.sum()
+    expect total_cents(settlement.outcome) == world.public + expected.bills.sum()
     expect settlement.runaways.flat_map(group => group.map(i => Int(i))).sorted()
       == expected.runaways
   })
 }
 
 test "a pledge is triggered just when the campaign would meet its goal without it" (seed: u32) {
-  for_each_world(seed, world => {
+  for_each_world(seed, random_world, world => {
     settlement = world.settled()
     var without_runaways = copy world
     for group in settlement.runaways {
@@ -217,7 +139,7 @@ test "a pledge is triggered just when the campaign would meet its goal without i
       var without = copy without_runaways
       without.promises[i].cap = 0
       expect (settlement.unlocked_by[i] is not none)
-        == world.is_target_met(i, total_cents(without.settled()))
+        == world.is_target_met(i, total_cents(without.settled().outcome))
     }
   })
 }
