@@ -1,5 +1,8 @@
 // These tests run the real main on a simulated machine.
 import server/scenarios { CommandResult, run_command, write_file }
+import ./helpers { cents }
+import ./model_report { expected_report }
+import ./worlds { for_each_world, random_world }
 
 const library: Str = embed "../examples/library.txt"
 const library_report: Str = embed "../examples/library.out"
@@ -54,4 +57,24 @@ test "bad input gets a message and an exit code, and no bills" with scenarios {
       == CommandResult { exit_code: 2, stderr: "pledges: \"x\": no such file or folder\n" }
     expect run_command("--help").stdout.contains("usage")
   })
+}
+
+// Leaves out the indents, and the padding that lines up a table.
+fn evenly_spaced(report: Str) -> List<Text> {
+  report.lines().map(line => line.words().list().join(" "))
+}
+
+type Donation = Int where 0 <= it <= 20
+
+test "every word and figure of the report is the model's" (seed: u32, drawn: Donation)
+    with scenarios {
+  with_tool(() => for_each_world(seed, random_world, small => {
+    for factor in [1, 98_765] {
+      world = small.scaled(factor)
+      donation = drawn * factor
+      run = run_command("--donation {cents(donation)}", input: world.campaign_text())
+      expect run.exit_code == 0 and run.stderr.is_empty()
+      expect evenly_spaced(run.stdout) == expected_report(world, donation)
+    }
+  }))
 }

@@ -5,8 +5,12 @@ import ./helpers { cents }
 import ./worlds { World, for_each_world, random_world, total_cents }
 
 // Each sponsor gives their numerator over the denominator.
-data Fractions { numerators: List<Int>, denominator: Int }
-data Expected { bills: List<Int>, runaways: List<Int> }
+pub data Fractions { numerators: List<Int>, denominator: Int }
+
+// A sponsor's trigger is the amount that met their goal.
+pub data Expected { gifts: Fractions, triggers: List<Int?>, runaways: List<List<Int>> }
+
+pub fn Fractions.bills(self) -> List<Int> { @numerators.map(numerator => numerator / @denominator) }
 
 type Stance = nothing | whole_cap | exact_share
 
@@ -68,7 +72,7 @@ fn World.is_kept(self, i: Int, gifts: Fractions) -> Bool {
 }
 
 // Returns none if no outcome keeps all of the active promises.
-fn World.lowest_bills(self, active: [Int]) -> List<Int>? {
+fn World.lowest_gifts(self, active: [Int]) -> Fractions? {
   var consistent = List<Fractions>()
   for code in 0..3.pow(@promises.size) {
     stances = @everyone().map(i => Stance.all[code / 3.pow(i) % 3])
@@ -80,8 +84,7 @@ fn World.lowest_bills(self, active: [Int]) -> List<Int>? {
   consistent.sort_with(
     (a, b) => a.numerators.sum() * b.denominator < b.numerators.sum() * a.denominator
   )
-  lowest = try consistent.first()
-  lowest.numerators.map(numerator => numerator / lowest.denominator)
+  consistent.first()
 }
 
 // Whether a gift of `from`'s raises `to`'s, by way of these sponsors only.
@@ -92,37 +95,50 @@ fn World.drives(self, from: Int, to: Int, among: [Int]) -> Bool {
   promise.matches[from] or rest.any(i => promise.matches[i] and @drives(from, i, rest))
 }
 
-// A sponsor runs away if their circle has no outcome even when everyone outside it has a cap.
-fn World.runs_away(self, i: Int, active: [Int]) -> Bool {
-  uncapped = active.filter(j => @promises[j].cap is none)
-  var tamed = copy self
-  for j in uncapped {
-    if not (@drives(i, j, uncapped) and @drives(j, i, uncapped)) { tamed.promises[j].cap = 1 }
+// A circle runs away if it has no outcome even when everyone outside it has a cap.
+fn World.runaways(self, active: [Int]) -> List<List<Int>> {
+  uncapped = active.filter(i => @promises[i].cap is none)
+  var circles = List<List<Int>>()
+  for i in uncapped {
+    circle = uncapped.filter(j => @drives(i, j, uncapped) and @drives(j, i, uncapped))
+    var tamed = copy self
+    for j in uncapped {
+      if not circle.has(j) { tamed.promises[j].cap = 1 }
+    }
+
+    if tamed.lowest_gifts(active) is none { circles.push_unique(circle) }
   }
 
-  tamed.lowest_bills(active) is none
+  circles
 }
 
-fn World.expected(self, unbilled: [Int]) -> Expected {
-  billable = @everyone().filter(i => not unbilled.has(i))
-  var active = billable.filter(i => @promises[i].target is none)
+pub fn expected_of(world: World, runaways: [List<Int>] = []) -> Expected {
+  billable = world.everyone().filter(i => not runaways.any(group => group.has(i)))
+  var active = billable.filter(i => world.promises[i].target is none)
+  var triggers: List<Int?> = List.filled(world.promises.size, none)
   loop {
-    bills = @lowest_bills(active)
-      else return @expected(unbilled + active.filter(i => @runs_away(i, active)))
-    next = billable.filter(i => @is_target_met(i, @public + bills.sum()))
-    if next == active { return Expected { bills, runaways: unbilled.sorted() } }
+    gifts =
+      world.lowest_gifts(active) else return expected_of(world, runaways + world.runaways(active))
+    total = world.public + gifts.bills().sum()
+    next = billable.filter(i => world.is_target_met(i, total))
+    if next == active { return Expected { gifts, triggers, runaways } }
+    for i in next {
+      if not active.has(i) and world.promises[i].target is some(target) {
+        triggers[i] = if target.is_public { world.public } else { total }
+      }
+    }
+
     active = next
   }
 }
 
 test "the bills, the total and the runaways are the model's" (seed: u32) {
   for_each_world(seed, random_world, world => {
-    expected = world.expected([])
+    expected = expected_of(world)
     settlement = world.settled()
-    expect settlement.outcome.bills == expected.bills.map(bill => cents(bill))
-    expect total_cents(settlement.outcome) == world.public + expected.bills.sum()
-    expect settlement.runaways.flat_map(group => group.map(i => Int(i))).sorted()
-      == expected.runaways
+    expect settlement.outcome.bills == expected.gifts.bills().map(bill => cents(bill))
+    expect total_cents(settlement.outcome) == world.public + expected.gifts.bills().sum()
+    expect settlement.runaways.map(group => group.map(i => Int(i))) == expected.runaways
   })
 }
 

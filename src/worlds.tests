@@ -78,6 +78,18 @@ pub fn large_world(edit rng: random.Rng) -> World {
   World { public: rng.below(10), promises }
 }
 
+// Multiplies every amount, so that they can run to thousands.
+pub fn World.scaled(self, factor: Int) -> World {
+  var scaled = copy self
+  scaled.public *= factor
+  for edit promise in scaled.promises {
+    promise.cap = promise.cap.map(cap => cap * factor)
+    if edit promise.target is some(target) { target.amount *= factor }
+  }
+
+  scaled
+}
+
 fn Promise.gift_text(self) -> Text {
   cap = @cap.map(amount => "{cents(amount)}") else ""
   sixths = @sixths else return "give {cap}"
