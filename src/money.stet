@@ -26,7 +26,25 @@ pub fn Money.distance(self, other: Money) -> Money {
 }
 
 pub Money is Shown {
-  fn text(self) -> Text { with_decimal_places(@cents, 2) }
+  fn text(self) -> Text {
+    claim result.bytes == spelled(@value())
+
+    proof last_two_digits_are_cents(@value())
+    with_decimal_places(@cents, 2)
+  }
+}
+
+// How this many cents are written, as in 1,250.05.
+pub spec fn spelled(cents: Int) -> [u8] {
+  if cents < 0 { return [] }
+  decimal_with_commas(cents / 100) + ".".bytes + decimal(cents / 10 % 10) + decimal(cents % 10)
+}
+
+proof fn last_two_digits_are_cents(cents: Int) {
+  require cents >= 0
+
+  spec digits = decimal(cents).pad_start(3, '0')
+  claim digits == decimal(cents / 100) + decimal(cents / 10 % 10) + decimal(cents % 10)
 }
 
 pub Money is FromText {
