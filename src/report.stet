@@ -2,27 +2,111 @@
 import unicode
 import ./campaign { Campaign, Goal, Match, Pledge, Sources }
 import ./gifts { Gifts }
-import ./money { Money, exact_text }
+import ./money { Money, exact_text, spelled }
 import ./outcome { Outcome }
+import ./promises { is_goal_met }
 import ./ratio { Ratio }
 import ./settle { Settlement }
 
 // Each sponsor's bill with its reasons, then any runaways, and then the totals.
 pub fn statement(campaign: Campaign, settlement: Settlement) -> Text {
-  var text = ""
-  for sponsor, pledge in campaign.pledges {
-    text.add("{pledge.sponsor} owes {settlement.outcome.bills[sponsor]}\n")
-    text.add("  Promised {promise(campaign, pledge)}.\n")
-    for reason in reasons(campaign, settlement, sponsor) { text.add("  {reason}\n") }
-    text.add("\n")
-  }
+  proved require settlement.accounts_for_goals(campaign)
 
+  claim opens_with_bills(result, campaign, settlement)
+
+  paragraphs =
+    List.filled_by(campaign.pledges.size, sponsor => paragraph(campaign, settlement, sponsor))
+  var text = paragraphs.join("")
   for group in settlement.runaways {
+    invariant text.starts_with(paragraphs.join(""))
+
     text.add("Runaway: {join_with_and(names(campaign, group))}\n")
     text.add("  These uncapped pledges would drive each other up forever, so they're unbilled.\n\n")
   }
 
   text + totals(settlement.outcome)
+}
+
+// The text begins with a paragraph for each sponsor, in order.
+pub spec fn opens_with_bills(text: [u8], campaign: Campaign, settlement: Settlement) -> Bool {
+  any paragraphs: List<Text> {
+    text.starts_with(paragraphs.join(""))
+      and paragraphs.size == campaign.pledges.size
+      and every sponsor, paragraph in paragraphs {
+        states_bill(paragraph, campaign, settlement, sponsor)
+      }
+  }
+}
+
+// The paragraph opens with the sponsor's bill, and says truly how their goal stands.
+spec fn states_bill(
+  paragraph: [u8],
+  campaign: Campaign,
+  settlement: Settlement,
+  sponsor: Size,
+) -> Bool {
+  pledge = campaign.pledges.get(sponsor) else return false
+  bill = settlement.outcome.bills.get(sponsor) else return false
+  paragraph.starts_with(pledge.sponsor.bytes + " owes ".bytes + spelled(bill.value()) + "\n".bytes)
+    and (pledge.goal is none or settlement.is_runaway(sponsor) or any line: Text {
+      states_goal(line, pledge, settlement, sponsor) and paragraph.contains(line)
+    })
+}
+
+// A shortfall is the least that would meet the goal.
+spec fn states_goal(line: [u8], pledge: Pledge, settlement: Settlement, sponsor: Size) -> Bool {
+  goal = pledge.goal else return false
+  is_public = goal.measure is :public
+  measured = if is_public { "public giving".bytes } else { "the total".bytes }
+  if settlement.unlocked_by.get(sponsor) is some(some(amount)) {
+    return line
+      == "Triggered: ".bytes
+        + measured
+        + " got to ".bytes
+        + spelled(amount.value())
+        + " without this pledge.".bytes
+  }
+
+  cents = if is_public {
+    settlement.outcome.public.value()
+  } else {
+    settlement.outcome.total.value()
+  }
+
+  any short: Money {
+    is_goal_met(pledge, cents + short.value(), cents + short.value())
+      and not is_goal_met(pledge, cents + short.value() - 1, cents + short.value() - 1)
+      and short.value() > 0
+      and line
+        == "Not triggered: without this pledge ".bytes
+          + measured
+          + " is ".bytes
+          + spelled(cents)
+          + ", which is ".bytes
+          + spelled(short.value())
+          + " short.".bytes
+  }
+}
+
+fn paragraph(campaign: Campaign, settlement: Settlement, sponsor: Size) -> Text {
+  proved require settlement.accounts_for_goals(campaign)
+
+  claim states_bill(result, campaign, settlement, sponsor)
+
+  pledge = campaign.pledges[sponsor]
+  heading = "{pledge.sponsor} owes {settlement.outcome.bills[sponsor]}\n  Promised {promise(campaign, pledge)}.\n"
+  if settlement.is_runaway(sponsor) {
+    return heading + "  Left unbilled, as part of a runaway named below.\n\n"
+  }
+
+  gifts = settlement.outcome.gifts
+  if pledge.goal is none { return heading + working(campaign, gifts, sponsor) + "\n" }
+
+  line = goal_line(campaign, settlement, sponsor)
+  rest = if settlement.is_triggered(sponsor) { working(campaign, gifts, sponsor) } else { "" }
+  text = "{heading}  {line}\n{rest}\n"
+  prove appears_at(text, line, heading.size + 2)
+  text
 }
 
 fn totals(outcome: Outcome) -> Text {
@@ -65,36 +149,32 @@ fn subject(goal: Goal) -> Text {
   }
 }
 
-fn reasons(campaign: Campaign, settlement: Settlement, sponsor: Size) -> List<Text> {
-  if settlement.is_runaway(sponsor) { return ["Left unbilled, as part of a runaway named below."] }
-  pledge = campaign.pledges[sponsor]
-  var lines = List<Text>()
-  if pledge.goal is some(goal) {
-    progress = settlement.unlocked_by[sponsor]
-      else return [missed_goal(goal, settlement.outcome.progress(goal.measure))]
-    lines.push("Triggered: {subject(goal)} got to {progress} without this pledge.")
+fn goal_line(campaign: Campaign, settlement: Settlement, sponsor: Size) -> Text {
+  proved require settlement.accounts_for_goals(campaign) and not settlement.is_runaway(sponsor)
+
+  claim states_goal(result, campaign.pledges[sponsor], settlement, sponsor)
+
+  goal = campaign.pledges[sponsor].goal else panic("the caller saw a goal")
+  if settlement.unlocked_by[sponsor] is some(amount) {
+    return "Triggered: {subject(goal)} got to {amount} without this pledge."
   }
 
-  if pledge.gift is :matching(terms) {
-    gifts = settlement.outcome.gifts
-    matched = gifts.in_cents(gifts.matched(sponsor, terms.sources))
-    lines.push(
-      "It matches {join_with_and(matched_gifts(campaign, gifts, terms.sources, matched))}."
-    )
-    lines.push(arithmetic(terms, matched))
-  }
-
-  lines
-}
-
-fn missed_goal(goal: Goal, progress: Money) -> Text {
   needed = match goal.comparison {
     :reaches => goal.amount
     :passes => goal.amount.add(Money.one_cent())
   }
 
-  "Not triggered: without this pledge {subject(goal)} is {progress}, "
-    + "which is {needed.distance(progress)} short."
+  progress = settlement.outcome.progress(goal.measure)
+  short = needed.distance(progress)
+  "Not triggered: without this pledge {subject(goal)} is {progress}, which is {short} short."
+}
+
+// The lines that show how a match was worked out. A lump sum has none.
+fn working(campaign: Campaign, gifts: Gifts, sponsor: Size) -> Text {
+  :matching(terms) = campaign.pledges[sponsor].gift else return ""
+  matched = gifts.in_cents(gifts.matched(sponsor, terms.sources))
+  "  It matches {join_with_and(matched_gifts(campaign, gifts, terms.sources, matched))}.\n"
+    + "  {arithmetic(terms, matched)}\n"
 }
 
 // Breaks the `matched` cents down by who gave them.

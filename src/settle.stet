@@ -243,6 +243,11 @@ spec fn are_rightly_named(campaign: Campaign, groups: [List<Size>]) -> Bool {
   }
 }
 
+// Each goal was either met, with a true trigger, or is missed by the final amounts.
+pub spec fn Settlement.accounts_for_goals(self, campaign: Campaign) -> Bool {
+  triggers_are_true(campaign, @outcome.in_force, @unlocked_by) and @leaves_nobody_out(campaign)
+}
+
 // A pledge is only out of force if it's named as a runaway, or the final amounts miss its goal.
 spec fn Settlement.leaves_nobody_out(self, campaign: Campaign) -> Bool {
   every sponsor, pledge in campaign.pledges {
