@@ -37,6 +37,13 @@ fn complain(exit_code: u8, message: Str) -> u8 {
 }
 
 fn main() -> u8 {
+  // Once it has read a campaign, it only succeeds by printing the bills that settle that campaign.
+  claim every parse.read_campaign(_) returned campaign {
+    if result == 0 {
+      io.printed() is some(printed) and report.opens_with_bills(printed, campaign, settle(campaign))
+    }
+  }
+
   options = cli.read<Options>("pledges") catch e { return cli.report(e) }
   input = io.reader_or_stdin(options.file?.path()).read_all() catch e {
     return complain(unreadable_input, "{e}")
