@@ -108,7 +108,7 @@ fn Problem.sum_equation(self, rate: Ratio, has_public: Bool, sponsors: [Size]) -
   for sponsor in sponsors {
     if @unknowns.get(sponsor) is some(unknown) {
       factors[unknown] = rate
-    } else {
+    } else if not @cents[sponsor].is_zero() {
       known = known.add(@cents[sponsor])
     }
   }

@@ -7,6 +7,11 @@ expect_total() {
   grep -q "^Total raised  *$1\$" out || { echo "expected $1, but got: $(grep ^Total out)"; exit 1; }
 }
 
+expect_runaways() {
+  count=$(grep -c '^Runaway: ' out || true)
+  [ "$count" = "$1" ] || { echo "expected $1 runaways, but got $count"; exit 1; }
+}
+
 # Each of 5,000 sponsors ends up giving 1/10,000 of the total, which doubles the public's gift.
 echo 'public: 10,000' > campaign
 for i in $(seq 5000); do echo "S$i: match 1/9999 of others up to 50"; done >> campaign
@@ -26,3 +31,27 @@ expect_total 1,002.00
 echo 'public: 3' > campaign
 for i in $(seq 2000); do echo "S$i: match 1/1999 of others"; done >> campaign
 expect_total 3.00
+expect_runaways 1
+
+# Each pair runs away by itself, so there are 500 runaways to check.
+echo 'public: 3' > campaign
+for i in $(seq 500); do
+  echo "A$i: match 200% of public + B$i"
+  echo "B$i: match 50% of A$i"
+done >> campaign
+expect_total 3.00
+expect_runaways 500
+
+# A ring of 1,000 feeds back exactly what it takes in, so it runs away. A bit less settles.
+ring() {
+  echo 'public: 1'
+  echo "S0: match $1 of public + S999"
+  for i in $(seq 999); do echo "S$i: match 100% of S$((i - 1))"; done
+}
+
+ring 100% > campaign
+expect_total 1.00
+expect_runaways 1
+ring 99.9% > campaign
+expect_total 999,001.00
+expect_runaways 0
