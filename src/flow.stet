@@ -72,6 +72,7 @@ pub fn Flow.uncapped_circles(self, campaign: Campaign) -> List<Circle> {
     if circle_of[sponsor] is some(id) { circles[id].downstream.push(sponsor) }
   }
 
+  // allow(slow-guard): it looks at each start once, as the search does.
   for sponsor in sponsors_among(campaign, within.reversed().reachable(firsts)) {
     if circle_of[sponsor] is some(id) { circles[id].upstream.push(sponsor) }
   }

@@ -43,6 +43,8 @@ pub fn lowest_gifts(campaign: Campaign, flow: Flow) -> Gifts {
   }
 
   loop {
+    decreases flow.givers.count(sponsor => not below_cap.has(sponsor))
+
     matchers = below_cap.keys()
     shares = solve_for(campaign, matchers, cents) catch _ { panic("no runaway is in force") }
     for index, sponsor in matchers { cents[sponsor] = shares[index] }

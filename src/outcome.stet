@@ -40,7 +40,8 @@ pub fn Outcome.new(campaign: Campaign, in_force: [Bool]) -> Outcome {
   }
 
   claim if fails found {
-    every group in found.groups { runs_away(campaign, in_force, group) }
+    not found.groups.is_empty()
+      and every group in found.groups { runs_away(campaign, in_force, group) }
   }
 
   flow = Flow(campaign, in_force)

@@ -1,5 +1,5 @@
 // Decides which pledges are in force, and so settles a campaign.
-part proofs/goals
+part proofs/goals, proofs/ending
 
 import ./campaign { Campaign }
 import ./money { Money }
@@ -19,6 +19,8 @@ pub fn Settlement.is_runaway(self, sponsor: Size) -> Bool { is_among(@runaways, 
 pub fn Settlement.is_triggered(self, sponsor: Size) -> Bool { @unlocked_by[sponsor] is not none }
 
 pub fn settle(campaign: Campaign) -> Settlement {
+  claim terminates
+
   // Apart from the runaways, every promise is kept exactly, and in the lowest way.
   claim result.outcome.follows_from(campaign) and result.leaves_nobody_out(campaign)
   claim result.is_lowest(campaign)
@@ -83,9 +85,11 @@ pub fn settle(campaign: Campaign) -> Settlement {
   var runaways = List<List<Size>>()
   loop {
     invariant are_rightly_named(campaign, runaways)
+    decreases unnamed_count(runaways, campaign.pledges.size)
 
     settlement = settle_without(campaign, runaways) catch found {
       // Start again, since a goal may have been met by money that's no longer billed.
+      proof naming_more_leaves_fewer(runaways, found.groups, campaign.pledges.size)
       runaways.extend(found.groups)
       continue
     }
@@ -113,7 +117,7 @@ fn settle_without(campaign: Campaign, runaways: [List<Size>]) -> Settlement {
   }
 
   claim if fails found {
-    any in_force: List<Bool> {
+    not found.groups.is_empty() and any in_force: List<Bool> {
       goals_were_met_in_turn(campaign, in_force)
         and (every group in runaways { is_out_of_force(in_force, group) })
         and every group in found.groups { runs_away(campaign, in_force, group) }
@@ -140,6 +144,8 @@ fn settle_without(campaign: Campaign, runaways: [List<Size>]) -> Settlement {
       }
     }
 
+    decreases in_force.count(is_in_force => not is_in_force)
+
     outcome = Outcome(campaign, in_force)
     for sponsor, pledge in campaign.pledges {
       invariant in_force.size == count and is_subset(outcome.in_force, in_force)
@@ -160,6 +166,7 @@ fn settle_without(campaign: Campaign, runaways: [List<Size>]) -> Settlement {
     }
 
     if in_force == outcome.in_force { return Settlement { outcome, unlocked_by, runaways } }
+    proof fewer_are_waiting(outcome.in_force, in_force)
     proof goals_stay_met(campaign, outcome, in_force)
     proof goals_stay_met_in_turn(campaign, outcome, in_force)
     proof triggered_pledges_bind_every_plan(campaign, runaways, outcome, in_force)
