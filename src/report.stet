@@ -18,8 +18,6 @@ pub fn statement(campaign: Campaign, settlement: Settlement) -> Text {
     List.filled_by(campaign.pledges.size, sponsor => paragraph(campaign, settlement, sponsor))
   var text = paragraphs.join("")
   for group in settlement.runaways {
-    invariant text.starts_with(paragraphs.join(""))
-
     text.add("Runaway: {join_with_and(names(campaign, group))}\n")
     text.add("  These uncapped pledges would drive each other up forever, so they're unbilled.\n\n")
   }
@@ -104,9 +102,7 @@ fn paragraph(campaign: Campaign, settlement: Settlement, sponsor: Size) -> Text 
 
   line = goal_line(campaign, settlement, sponsor)
   rest = if settlement.is_triggered(sponsor) { working(campaign, gifts, sponsor) } else { "" }
-  text = "{heading}  {line}\n{rest}\n"
-  prove appears_at(text, line, heading.size + 2)
-  text
+  "{heading}  {line}\n{rest}\n"
 }
 
 fn totals(outcome: Outcome) -> Text {

@@ -59,7 +59,6 @@ fn check_money_reaches(campaign: Campaign, in_force: [Bool], givers: [Size]) -> 
   var earlier = Set<Size>()
   for at, giver in givers {
     invariant every source in earlier { givers[..at].has(source) }
-    invariant money_reaches(campaign, in_force, givers[..at])
 
     pledge = campaign.pledges[giver]
     if not in_force[giver] or is_capped_at_zero(pledge) { return false }
@@ -121,7 +120,6 @@ fn check_downstream(campaign: Campaign, order: [Size]) -> Bool {
   var earlier = Set<Size>()
   for at, member in order {
     invariant every source in earlier { order[..at].has(source) }
-    invariant leads_downstream(campaign, order[..at])
 
     if at > 0 and not is_driven_by_any(campaign, member, earlier) { return false }
     earlier.add(member)
@@ -150,8 +148,6 @@ fn check_upstream(campaign: Campaign, order: [Size]) -> Bool {
       order[..at].has(matcher)
         and every source in order { source == matcher or drives(campaign, source, matcher) }
     }
-
-    invariant leads_upstream(campaign, order[..at])
 
     is_matched = named.has(member) or (matches_all is some(matcher) and matcher != member)
     if at > 0 and not is_matched { return false }

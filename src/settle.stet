@@ -53,8 +53,6 @@ pub fn settle(campaign: Campaign) -> Settlement {
         campaign.public.value(),
         result.outcome.total.value() - bill.value(),
       )
-  } by {
-    goal_is_still_met(campaign, result.outcome, sponsor)
   }
 
   // No sponsor is billed above their cap.

@@ -1,18 +1,5 @@
 part of settle
 
-proof fn goal_is_still_met(campaign: Campaign, announced: Outcome, sponsor: Size) {
-  require announced.follows_from(campaign) and goals_were_met(campaign, announced.in_force)
-  require sponsor < campaign.pledges.size
-
-  spec bill = announced.bills[sponsor].value()
-  claim if bill > 0 {
-    is_goal_met(campaign.pledges[sponsor], campaign.public.value(), announced.total.value() - bill)
-  }
-
-  prove if bill > 0 { announced.in_force[sponsor] }
-  earlier_totals_leave_out_bill(campaign, announced, sponsor)
-}
-
 proof fn earlier_totals_leave_out_bill(campaign: Campaign, announced: Outcome, sponsor: Size) {
   require announced.follows_from(campaign) and sponsor < campaign.pledges.size
 
@@ -113,13 +100,6 @@ proof fn goals_stay_met_in_turn(campaign: Campaign, earlier: Outcome, in_force: 
   }
 
   claim goals_were_met_in_turn(campaign, in_force)
-
-  prove every group: List<Size> {
-    is_out_of_force(in_force, group)
-      or any first in group { came_in_without(campaign, in_force, first, group) }
-  } by {
-    cases is_out_of_force(earlier.in_force, group)
-  }
 }
 
 // Any plan that honors every promise raises at least what this outcome does. So it meets the same

@@ -73,8 +73,6 @@ proof fn every_giver_has_excess(
 
   plan = scaling.plan
   other = scaling.other
-  prove 0 <= giver < in_force.size and in_force[giver]
-  prove plan.gives_no_extra(campaign, giver) and other.gives_enough(campaign, giver)
   pledge = campaign.pledges[giver]
   if pledge.cap() is some(cap) and other.gift(giver) >= cap.value() * other.parts_per_cent {
     // The giver pays their whole cap in the other plan, and a cap doesn't shrink.

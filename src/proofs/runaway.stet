@@ -67,10 +67,8 @@ proof fn giver_has_excess(
     }
 
     rate = terms.rate.value
-    prove rate.numerator.value() > 0
     matched_exceeds_rises(scaling, public, giver, terms.sources)
     if rises.gift(giver) > 0 {
-      prove plan.gives_enough(campaign, giver)
       share_has_excess(
         scaling,
         giver,
@@ -81,11 +79,8 @@ proof fn giver_has_excess(
       )
     } else {
       prove rises.matched(0, giver, terms.sources) >= 0
-      prove plan.matched(public, giver, terms.sources) > 0
       prove plan.gift(giver) > 0
     }
-  } else {
-    prove rises.gift(giver) == 0 and plan.gift(giver) > 0
   }
 }
 
