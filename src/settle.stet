@@ -14,7 +14,12 @@ pub data Settlement {
   runaways: List<List<Size>>,
 }
 
-pub fn Settlement.is_runaway(self, sponsor: Size) -> Bool { is_among(@runaways, sponsor) }
+pub fn Settlement.is_runaway(self, sponsor: Size) -> Bool {
+  // Most claims excuse a runaway, so this can't be true of anyone who isn't in a named group.
+  claim result == any group in @runaways { group.has(sponsor) }
+
+  is_among(@runaways, sponsor)
+}
 
 pub fn Settlement.is_triggered(self, sponsor: Size) -> Bool { @unlocked_by[sponsor] is not none }
 
