@@ -115,6 +115,18 @@ test "a pledge that's still waiting isn't part of a runaway" {
   ) == "A 9.00; B 0.00; total 18.00"
 }
 
+test "a pledge whose goal is met is part of a runaway, even one that doesn't need it" {
+  goal = each("", "once public reaches 5", "once total reaches 5", "once total reaches 50")
+  expect settled("""
+    public: 10
+    Lump: give 90
+    A: match 100% of others
+    B: match 100% of others
+    C: match 100% of others {goal}
+    """)
+    == "Lump 90.00; A 0.00; B 0.00; C 0.00; total 100.00; runaway A+B+C"
+}
+
 test "a goal that only a runaway's money met isn't met" {
   expect settled("""
     public: 10
