@@ -84,6 +84,29 @@ test "the runaways of a large campaign are the model's, group by group" (seed: u
   })
 }
 
+// These two laws don't depend on the order in which the program or a model comes to the goals.
+test "nobody goes unnamed who runs away among the pledges whose goals are met" (seed: u32) {
+  for_each_world(seed, large_world, world => {
+    settlement = world.settled()
+    met = world.everyone().filter(i => world.is_target_met(i, total_cents(settlement.outcome)))
+    for circle in runaways_among(world, met) {
+      expect settlement.runaways.any(group => circle.all(i => group.has(i)))
+    }
+  })
+}
+
+test "a goal that the public meets alone is as good as no goal" (seed: u32) {
+  for_each_world(seed, large_world, world => {
+    var plain = copy world
+    for i in world.everyone() {
+      if world.is_target_met(i, world.public) { plain.promises[i].target = none }
+    }
+
+    expect world.settled().outcome.bills == plain.settled().outcome.bills
+    expect world.settled().runaways == plain.settled().runaways
+  })
+}
+
 test "the large worlds often have no runaway, several, a long one, or a circle that settles" {
   var rng = random.new(1)
   worlds = List.filled_by(500, _ => large_world(edit rng))
