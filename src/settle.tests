@@ -137,6 +137,19 @@ test "a goal that only a runaway's money met isn't met" {
     == "A 0.00; Lump 0.00; B 0.00; total 10.00; runaway A+B"
 }
 
+test "a runaway's money doesn't meet a higher goal, and so start a second runaway" {
+  goal = each("", "once public reaches 1", "once total reaches 150", "once total reaches 399.99")
+  expect settled("""
+    public: 100
+    Lump: give 100
+    A: match 100% of public + B
+    B: match 100% of A {goal}
+    C: match 100% of public + D
+    D: match 100% of C once total reaches 400
+    """)
+    == "Lump 100.00; A 0.00; B 0.00; C 100.00; D 0.00; total 300.00; runaway A+B"
+}
+
 test "a second runaway can be waiting behind a goal" {
   expect settled("""
     public: 10
