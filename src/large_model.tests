@@ -84,13 +84,28 @@ test "the runaways of a large campaign are the model's, group by group" (seed: u
   })
 }
 
-// These two laws don't depend on the order in which the program or a model comes to the goals.
+// These three laws don't depend on the order in which the program or a model comes to the goals.
 test "nobody goes unnamed who runs away among the pledges whose goals are met" (seed: u32) {
   for_each_world(seed, large_world, world => {
     settlement = world.settled()
-    met = world.everyone().filter(i => world.is_target_met(i, total_cents(settlement.outcome)))
-    for circle in runaways_among(world, met) {
+    for circle in runaways_among(world, world.met_by(total_cents(settlement.outcome))) {
       expect settlement.runaways.any(group => circle.all(i => group.has(i)))
+    }
+  })
+}
+
+test "nobody more is named, if it's enough to unbill the runaways of the lower goals" (seed: u32) {
+  for_each_world(seed, large_world, world => {
+    named = world.settled().runaways.flat_map(group => group.map(i => Int(i)))
+    for level in world.levels() {
+      unbilled = runaways_among(world, world.met_by(level)).join([])
+      var rest = copy world
+      for i in unbilled { rest.promises[i].cap = 0 }
+      settlement = rest.settled()
+      left = runaways_among(world, world.met_by(total_cents(settlement.outcome))).join([])
+      if settlement.runaways.is_empty() and left.all(i => unbilled.has(i)) {
+        expect named.all(i => unbilled.has(i))
+      }
     }
   })
 }

@@ -18,6 +18,18 @@ pub fn World.is_target_met(self, i: Int, total: Int) -> Bool {
   progress > target.amount or (progress == target.amount and not target.is_strict)
 }
 
+pub fn World.met_by(self, total: Int) -> List<Int> {
+  @everyone().filter(i => @is_target_met(i, total))
+}
+
+// The public's gifts, and then each higher total that just meets a goal, from the lowest.
+pub fn World.levels(self) -> List<Int> {
+  needed = @promises.filter_map(promise => promise.target)
+    .filter(target => not target.is_public)
+    .map(target => target.amount + Int(target.is_strict))
+  [@public] + needed.filter(total => total > @public).sorted()
+}
+
 // The amounts are small, so that ties and parts of a cent are common.
 pub fn random_world(edit rng: random.Rng) -> World {
   count = 2 + rng.below(3)
