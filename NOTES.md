@@ -2,21 +2,22 @@
 
 ## Open questions
 - **Can a sponsor make several pledges?** The spec speaks of a sponsor's cap and bill in the singular, so each makes one, and a repeated name is refused. Two pledges under two names are two sponsors, and match each other like any others.
-- **Who is part of a runaway?** All the uncapped pledges that match one another, directly or through other uncapped pledges, even one so small that the rest would run away without it. Often no one member is to blame, as when three sponsors each match half of the others. A pledge that is still waiting for its goal is no part of it.
+- **Who is part of a runaway?** All the uncapped pledges that match one another, directly or through other uncapped pledges, even one so small that the rest would run away without it. Often no one member is to blame, as when three sponsors each match half of the others. One with a goal is part of it once that goal is met, and not while it's still waiting.
 - **What if a goal unlocks a runaway, and isn't met once the runaway is unbilled?** No outcome is consistent then. The pledges stay named and unbilled, and the rest are settled as if those had never been made. So one more donation can lower the total.
-- **Is a circle named if only a runaway's money reaches it?** It would drive itself up forever as promised, yet no money reaches it once the runaway is unbilled. It's named if that money reaches it before, or just when, the runaway that feeds it is found. If it's still waiting for a goal then, it isn't. Its members owe nothing either way.
+- **Is a circle named if only a runaway's money reaches it?** Yes, if its goals are met, since as promised it would drive itself up forever. It could go unnamed instead, as no money reaches it once the runaway is unbilled. Its members owe nothing either way.
 
 ## Rules that must always hold
 1. No sponsor is billed above their cap.
 2. The bills sum to the announced sponsors' total, and that and the public's gifts sum to the announced total raised.
 3. A pledge never helps trigger its own threshold, not even through the sponsors who match it.
-4. Uncapped pledges that would drive each other up forever are named and left unbilled, and nobody matches or counts their money.
+4. Uncapped pledges that would drive each other up forever are named and left unbilled. No bill matches their money, and no billed pledge's goal counts it.
 5. Every other promise is kept, and nobody pays more than in the lowest outcome that keeps them.
 6. What one more donation is said to add is what it would really add.
 
 ## Other rules
-- The pledges whose goals are met by the same total all start together, so the order of the lines never changes a bill.
-- A circle of pledges that no money reaches gives nothing, and isn't called a runaway.
+- The order of the lines never changes a bill, and nor does a goal that the public's gifts meet alone.
+- Runaways are found goal by goal, from the lowest, and equal goals go together. Once the total gets to a goal at which pledges run away, their money helps toward no higher one.
+- A circle of pledges that no money reaches, not even a runaway's, gives nothing, and isn't called a runaway.
 - Once its goal is met, a match covers all the gifts from its sources, and not just those above the goal.
 - The extra donation is 100 unless `--donation` says otherwise.
 - No sponsor can be named `public` or `others`, match themselves or list a source twice.

@@ -63,14 +63,14 @@ A *runaway* is a group of uncapped pledges that would drive each other up foreve
 
 ## What's proved
 
-**Checked on every run.** The solver isn't proved. Each of its answers is checked, and the program would stop with no bills if one failed. One check is proved to pass only gifts that are exactly what the pledges in force promise, and the lowest that keep them. Another is proved to pass only real runaways.
+**Checked on every run.** The solver isn't proved. The gifts and the runaways that it comes to are checked, and the program would stop with no bills if one failed. One check is proved to pass only gifts that are exactly what the pledges in force promise, and the lowest that keep them. Another is proved to pass only real runaways.
 
 **Proved of every settlement,** with the help of those checks:
 - No sponsor is billed above their cap.
 - The bills sum to the sponsors' total, and with the public's gifts to the total raised.
 - A pledge with a goal is only billed if that goal is met without it, and without anyone's match of it. The final amounts less its own bill still meet the goal. Nor can several pledges trigger one another in a circle.
 - The amount that triggered a pledge meets its goal, and is what the public gave, or the total that some of the other pledges in force raise without it.
-- A group is only named as a runaway if its pledges are all uncapped matches that drive one another, their goals had been met when it was found, and no gifts were large enough to keep them then. That holds however little the other givers gave, so long as they gave something.
+- A group is only named as a runaway if its pledges are all uncapped matches that drive one another, their goals are met by a total that was reached in turn, and no gifts are large enough to keep them at that total. That holds however little the other givers gave, so long as they gave something.
 - Whoever is named as a runaway is billed nothing, and gives nothing for others to match.
 - Every other pledge whose goal is met gives what it promised, rounded down to the cent, and nobody gives less in any other outcome that keeps those promises.
 - Settling never loops forever.
@@ -84,7 +84,7 @@ A *runaway* is a group of uncapped pledges that would drive each other up foreve
 - If they have a goal and aren't a runaway, that paragraph has the amount that triggered them, or else the final amount and the least that would still meet the goal.
 
 **Only tested:**
-- That the solver's answers pass the checks, so that a settlement is always reached, and that a runaway is named with its whole circle. Random campaigns of up to four sponsors are compared with a brute-force model, and the runaways of those with up to twelve with a second model. A script runs a few with thousands.
+- That the solver's answers pass the checks, so that a settlement is always reached, that every runaway is named with its whole circle, and that a runaway's money starts no other at a higher goal. Random campaigns of up to four sponsors are compared with a brute-force model, and the runaways of those with up to twelve with a second model. A script runs a few with thousands.
 - The rest of what's printed: the promises, the arithmetic of each match, the runaways' names, the table of totals, and the forecast's text and notes. The whole report is compared with the brute-force model's. For up to twelve sponsors, the printed bills, totals and forecast are read back, added up, and compared with a second run.
 - Reading the campaign and the options. The proofs start from the campaign as it was read.
 

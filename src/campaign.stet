@@ -31,6 +31,13 @@ pub fn Goal.is_met_by(self, progress: Money) -> Bool {
   }
 }
 
+pub fn Goal.least_to_meet(self) -> Money {
+  match @comparison {
+    :reaches => @amount
+    :passes => @amount.add(Money.one_cent())
+  }
+}
+
 // The most that the sponsor can be asked for. A lump sum is its own cap.
 pub fn Pledge.cap(self) -> Money? {
   claim if @gift is :lump(amount) { result == amount }

@@ -59,19 +59,19 @@ fn runaways_among(world: World, active: [Int]) -> List<List<Int>> {
   circles
 }
 
-fn expected_runaways(world: World, named: [List<Int>]) -> List<List<Int>> {
+// Unbills the runaways of the first level, and moves on if the total gets to a level that has more.
+fn expected_runaways(world: World, levels: [Int]) -> List<List<Int>> {
   campaign = read_campaign(world.campaign_text())
+  named = runaways_among(world, world.met_by(levels[0]))
   billable = world.everyone().filter(i => not named.any(group => group.has(i)))
   var active = billable.filter(i => world.promises[i].target is none)
   loop {
-    found = runaways_among(world, active)
-    if not found.is_empty() { return expected_runaways(world, named + found) }
-
-    outcome = Outcome(campaign, world.everyone().map(i => active.has(i))) catch _ {
-      panic("the program found a runaway that the model didn't")
+    total = total_cents(Outcome(campaign, world.everyone().map(i => active.has(i))))
+    if runaways_among(world, world.met_by(max(total, levels[0]))) != named {
+      return expected_runaways(world, levels[1..])
     }
 
-    next = billable.filter(i => world.is_target_met(i, total_cents(outcome)))
+    next = billable.filter(i => world.is_target_met(i, total))
     if next == active { return named }
     active = next
   }
@@ -80,7 +80,7 @@ fn expected_runaways(world: World, named: [List<Int>]) -> List<List<Int>> {
 test "the runaways of a large campaign are the model's, group by group" (seed: u32) {
   for_each_world(seed, large_world, world => {
     expect world.settled().runaways.map(group => group.map(i => Int(i)))
-      == expected_runaways(world, [])
+      == expected_runaways(world, world.levels())
   })
 }
 

@@ -112,14 +112,23 @@ fn World.runaways(self, active: [Int]) -> List<List<Int>> {
   circles
 }
 
-pub fn expected_of(world: World, runaways: [List<Int>] = []) -> Expected {
+pub fn expected_of(world: World) -> Expected { expected_from(world, world.levels()) }
+
+// Unbills the runaways of the first level, and moves on if the total gets to a level that has more.
+fn expected_from(world: World, levels: [Int]) -> Expected {
+  runaways = world.runaways(world.met_by(levels[0]))
   billable = world.everyone().filter(i => not runaways.any(group => group.has(i)))
   var active = billable.filter(i => world.promises[i].target is none)
   var triggers: List<Int?> = List.filled(world.promises.size, none)
   loop {
-    gifts =
-      world.lowest_gifts(active) else return expected_of(world, runaways + world.runaways(active))
+    gifts = world.lowest_gifts(active) else panic("the runaways are left out")
     total = world.public + gifts.bills().sum()
+    if levels[1..].any(
+      level => level <= total and world.runaways(world.met_by(level)) != runaways
+    ) {
+      return expected_from(world, levels[1..])
+    }
+
     next = billable.filter(i => world.is_target_met(i, total))
     if next == active { return Expected { gifts, triggers, runaways } }
     for i in next {

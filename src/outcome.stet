@@ -5,8 +5,7 @@ import ./flow { Flow }
 import ./gifts { Gifts }
 import ./matching
 import ./money { Money }
-import ./promises { is_goal_met, runs_away }
-import ./runaway_audit
+import ./promises { is_goal_met }
 
 pub type Outcome {
   pub readonly in_force: List<Bool>,
@@ -30,30 +29,11 @@ pub spec fn Outcome.follows_from(self, campaign: Campaign) -> Bool {
     and @gifts.plan().is_lowest(campaign, @in_force)
 }
 
-// Groups of sponsors whose pledges would drive each other up forever.
-pub data Runaways { groups: List<List<Size>> }
-
-// Fails with the Runaways if no gifts are large enough to keep the pledges that are in force.
+// The pledges in force mustn't have a runaway among them.
 pub fn Outcome.new(campaign: Campaign, in_force: [Bool]) -> Outcome {
-  claim if succeeds {
-    result.in_force == in_force and result.follows_from(campaign)
-  }
-
-  claim if fails found {
-    not found.groups.is_empty()
-      and every group in found.groups { runs_away(campaign, in_force, group) }
-  }
+  claim result.in_force == in_force and result.follows_from(campaign)
 
   flow = Flow(campaign, in_force)
-  runaways = matching.find_runaways(campaign, flow)
-  if not runaways.is_empty() {
-    if not runaway_audit.approves(campaign, in_force, runaways, flow.givers) {
-      panic("the solver's runaways are wrong")
-    }
-
-    fail Runaways { groups: runaways.map(runaway => runaway.circle.members()) }
-  }
-
   gifts = matching.lowest_gifts(campaign, flow)
   if not audit.approves(campaign, in_force, gifts, flow.givers) {
     panic("the solver's gifts are wrong")

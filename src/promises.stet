@@ -152,6 +152,11 @@ pub spec fn is_goal_met(pledge: Pledge, public_cents: Int, total_cents: Int) -> 
   cents > goal.amount.value() or (cents == goal.amount.value() and goal.comparison is :reaches)
 }
 
+// For each sponsor, whether this total and the public's gifts meet their goal.
+pub spec fn goals_met_by(campaign: Campaign, total_cents: Int) -> [Bool] {
+  campaign.pledges.map(pledge => is_goal_met(pledge, campaign.public.value(), total_cents))
+}
+
 pub proof fn source_is_matched(plan: Plan, sponsor: Int, sources: Sources, source: Int) {
   require 0 <= source < plan.gifts.size
   require match sources {

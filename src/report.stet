@@ -155,13 +155,8 @@ fn goal_line(campaign: Campaign, settlement: Settlement, sponsor: Size) -> Text 
     return "Triggered: {subject(goal)} got to {amount} without this pledge."
   }
 
-  needed = match goal.comparison {
-    :reaches => goal.amount
-    :passes => goal.amount.add(Money.one_cent())
-  }
-
   progress = settlement.outcome.progress(goal.measure)
-  short = needed.distance(progress)
+  short = goal.least_to_meet().distance(progress)
   "Not triggered: without this pledge {subject(goal)} is {progress}, which is {short} short."
 }
 

@@ -4,7 +4,8 @@ part proofs/goals, proofs/ending
 import ./campaign { Campaign }
 import ./money { Money }
 import ./outcome { Outcome }
-import ./promises { Plan, is_goal_met, runs_away }
+import ./promises { Plan, goals_met_by, is_goal_met, runs_away }
+import ./runaways { Runaways, levels }
 
 pub data Settlement {
   outcome: Outcome,
@@ -85,46 +86,45 @@ pub fn settle(campaign: Campaign) -> Settlement {
     if result.is_runaway(sponsor) { pledge.gift is :matching(terms) and terms.cap is none }
   }
 
-  var runaways = List<List<Size>>()
-  loop {
-    invariant are_rightly_named(campaign, runaways)
-    decreases unnamed_count(runaways, campaign.pledges.size)
-
-    settlement = settle_without(campaign, runaways) catch found {
-      // Start again, since a goal may have been met by money that's no longer billed.
-      proof naming_more_leaves_fewer(runaways, found.groups, campaign.pledges.size)
-      runaways.extend(found.groups)
-      continue
+  // Go up through the totals at which more pledges run away. Each one starts afresh, since a goal
+  // may have been met by money that's no longer billed.
+  totals = levels(campaign)
+  for at, total in totals {
+    invariant if at < totals.size {
+      goals_were_met_in_turn(campaign, goals_met_by(campaign, totals[at].value()))
     }
 
-    return settlement
+    found = Runaways.at_total(campaign, total)
+    if settle_without(campaign, found.groups(), limit: totals.get(at + 1)) is some(settlement) {
+      found.audit(campaign)
+      return settlement
+    }
   }
+
+  panic("the last level has no limit")
 }
 
-// Settles the campaign as if the runaways had never pledged. Fails if it meets any more of them.
+// Settles the campaign as if the runaways had never pledged. Returns none if the total gets to
+// `limit`, at which more pledges run away.
 //
 // A pledge with a goal only comes into force once an outcome without it has met that goal. So
 // neither its own gift nor anyone's match of that gift can help to trigger it.
-fn settle_without(campaign: Campaign, runaways: [List<Size>]) -> Settlement {
-  claim if succeeds {
-    result.outcome.follows_from(campaign)
-      and goals_were_met(campaign, result.outcome.in_force)
-      and goals_were_met_in_turn(campaign, result.outcome.in_force)
-      and triggers_are_true(campaign, result.outcome.in_force, result.unlocked_by)
-      and result.runaways == runaways
-      and result.leaves_nobody_out(campaign)
-      and result.is_lowest(campaign)
-      and every sponsor, is_in_force in result.outcome.in_force {
-        not (is_in_force and result.is_runaway(sponsor))
+fn settle_without(campaign: Campaign, runaways: [List<Size>], limit: Money?) -> Settlement? {
+  claim if result is some(settled) {
+    settled.outcome.follows_from(campaign)
+      and goals_were_met(campaign, settled.outcome.in_force)
+      and goals_were_met_in_turn(campaign, settled.outcome.in_force)
+      and triggers_are_true(campaign, settled.outcome.in_force, settled.unlocked_by)
+      and settled.runaways == runaways
+      and settled.leaves_nobody_out(campaign)
+      and settled.is_lowest(campaign)
+      and every sponsor, is_in_force in settled.outcome.in_force {
+        not (is_in_force and settled.is_runaway(sponsor))
       }
   }
 
-  claim if fails found {
-    not found.groups.is_empty() and any in_force: List<Bool> {
-      goals_were_met_in_turn(campaign, in_force)
-        and (every group in runaways { is_out_of_force(in_force, group) })
-        and every group in found.groups { runs_away(campaign, in_force, group) }
-    }
+  claim if result is none {
+    limit is some(total) and goals_were_met_in_turn(campaign, goals_met_by(campaign, total.value()))
   }
 
   count = campaign.pledges.size
@@ -139,6 +139,7 @@ fn settle_without(campaign: Campaign, runaways: [List<Size>]) -> Settlement {
     invariant goals_were_met_in_turn(campaign, in_force)
     invariant triggers_are_true(campaign, in_force, unlocked_by)
     invariant are_unavoidable(campaign, runaways, in_force)
+    invariant if limit is some(total) { is_subset(in_force, goals_met_by(campaign, total.value())) }
     invariant every each in 0..count {
       if is_runaway[each] {
         not in_force[each]
@@ -150,6 +151,11 @@ fn settle_without(campaign: Campaign, runaways: [List<Size>]) -> Settlement {
     decreases in_force.count(is_in_force => not is_in_force)
 
     outcome = Outcome(campaign, in_force)
+    if limit is some(total) and not outcome.total.is_below(total) {
+      proof goals_stay_met_in_turn(campaign, outcome, goals_met_by(campaign, total.value()))
+      return none
+    }
+
     for sponsor, pledge in campaign.pledges {
       invariant in_force.size == count and is_subset(outcome.in_force, in_force)
       invariant triggers_are_true(campaign, in_force, unlocked_by)
@@ -226,8 +232,9 @@ spec fn goals_were_met_in_turn(campaign: Campaign, in_force: [Bool]) -> Bool {
 
 spec fn came_in_without(campaign: Campaign, in_force: [Bool], sponsor: Int, group: [Size]) -> Bool {
   pledge = campaign.pledges.get(sponsor) else return false
+  public = campaign.public.value()
   in_force.get(sponsor) == true
-    and (pledge.goal is none or any earlier: Outcome {
+    and (is_goal_met(pledge, public, public) or any earlier: Outcome {
       earlier.follows_from(campaign)
         and is_subset(earlier.in_force, in_force)
         and is_out_of_force(earlier.in_force, group)
@@ -239,17 +246,13 @@ spec fn is_out_of_force(in_force: [Bool], group: [Size]) -> Bool {
   every member in group { in_force.get(member) != true }
 }
 
-// Each group runs away among pledges whose goals were met. Those leave out each group that was
-// named before it, unless the two ran away at the same time.
+// All the groups run away among the pledges whose goals one total meets, which were met in turn.
 spec fn are_rightly_named(campaign: Campaign, groups: [List<Size>]) -> Bool {
-  every at, group in groups {
-    any in_force: List<Bool> {
-      goals_were_met_in_turn(campaign, in_force)
-        and runs_away(campaign, in_force, group)
-        and every earlier in groups[..at] {
-          is_out_of_force(in_force, earlier) or runs_away(campaign, in_force, earlier)
-        }
-    }
+  any total: Money {
+    goals_were_met_in_turn(campaign, goals_met_by(campaign, total.value()))
+      and every group in groups {
+        runs_away(campaign, goals_met_by(campaign, total.value()), group)
+      }
   }
 }
 

@@ -170,7 +170,7 @@ test "two pledges that would run away don't, if each is waiting for the other" {
     == "A 0.00; B 0.00; total 10.00"
 }
 
-test "a circle that only a runaway's money reaches is named too, if both are in force at once" {
+test "a circle that only a runaway's money reaches is named too, if its goals are met" {
   campaign = """
     public: 10
     A: match 100% of public + B
@@ -180,5 +180,6 @@ test "a circle that only a runaway's money reaches is named too, if both are in 
     """
   bills = "A 0.00; B 0.00; C 0.00; D 0.00; total 10.00"
   expect settled(campaign) == "{bills}; runaway A+B; runaway C+D"
-  expect settled("{campaign} once public reaches 10") == "{bills}; runaway A+B"
+  expect settled("{campaign} once public reaches 10") == "{bills}; runaway A+B; runaway C+D"
+  expect settled("{campaign} once total reaches 11") == "{bills}; runaway A+B"
 }

@@ -24,7 +24,8 @@ pub fn World.met_by(self, total: Int) -> List<Int> {
 
 // The public's gifts, and then each higher total that just meets a goal, from the lowest.
 pub fn World.levels(self) -> List<Int> {
-  needed = @promises.filter_map(promise => promise.target)
+  needed = @promises
+    .filter_map(promise => promise.target)
     .filter(target => not target.is_public)
     .map(target => target.amount + Int(target.is_strict))
   [@public] + needed.filter(total => total > @public).sorted()
