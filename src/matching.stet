@@ -16,7 +16,7 @@ pub fn find_runaways(campaign: Campaign, flow: Flow) -> List<Runaway> {
   var runaways = List<Runaway>()
   for circle in flow.uncapped_circles(campaign) {
     members = circle.members()
-    _ = solve_for(campaign, members, zeros) catch divergence {
+    _ = solve_for(campaign, members, members, zeros) catch divergence {
       runaways.push(Runaway { circle, rises: divergence.rises[..members.size] })
     }
   }
@@ -46,7 +46,10 @@ pub fn lowest_gifts(campaign: Campaign, flow: Flow) -> Gifts {
     decreases flow.givers.count(sponsor => not below_cap.has(sponsor))
 
     matchers = below_cap.keys()
-    shares = solve_for(campaign, matchers, cents) catch _ { panic("no runaway is in force") }
+    shares = solve_for(campaign, matchers, flow.givers, cents) catch _ {
+      panic("no runaway is in force")
+    }
+
     for index, sponsor in matchers { cents[sponsor] = shares[index] }
 
     gifts = Gifts(campaign.public, cents)
@@ -67,9 +70,9 @@ fn falls_short(campaign: Campaign, gifts: Gifts, sponsor: Size) -> Bool {
   share.compare(gifts.by_sponsor[sponsor].mul(rate.denominator)) < 0
 }
 
-// Returns the exact share of each matcher, ignoring their caps, if the other sponsors give `cents`.
+// Returns the exact share of each matcher, ignoring their caps, if the other givers give `cents`.
 // Fails with a Divergence if they would drive each other up forever.
-fn solve_for(campaign: Campaign, matchers: [Size], cents: [Ratio]) -> List<Ratio> {
+fn solve_for(campaign: Campaign, matchers: [Size], givers: [Size], cents: [Ratio]) -> List<Ratio> {
   var unknowns = Map<Size, Size>()
   for unknown, sponsor in matchers { unknowns[sponsor] = unknown }
   problem = Problem { public: Ratio.whole(campaign.public.cents), cents, unknowns }
@@ -80,9 +83,7 @@ fn solve_for(campaign: Campaign, matchers: [Size], cents: [Ratio]) -> List<Ratio
     equations.push(problem.match_equation(terms))
   }
 
-  equations.push(
-    problem.sum_equation(Ratio.one(), true, List.filled_by(cents.size, sponsor => Size(sponsor)))
-  )
+  equations.push(problem.sum_equation(Ratio.one(), true, givers))
   values = linear.solve(equations)
   values[..matchers.size]
 }

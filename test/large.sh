@@ -42,6 +42,15 @@ done >> campaign
 expect_total 3.00
 expect_runaways 500
 
+# Each pair runs away at a goal of its own, and a lump sum meets the first 300 of those.
+printf 'public: 3\nLump: give 997\n' > campaign
+for i in $(seq 500); do
+  echo "A$i: match 100% of Lump + B$i once total reaches $((700 + i))"
+  echo "B$i: match 100% of A$i"
+done >> campaign
+expect_total 1,000.00
+expect_runaways 300
+
 # A ring of 1,000 feeds back exactly what it takes in, so it runs away. A bit less settles.
 ring() {
   echo 'public: 1'
