@@ -89,3 +89,7 @@ test "a goal has to say what it measures, and how" {
   expect complaint("A: give 5 once we pass 9") == "1:16: expected 'total' or 'public'"
   expect complaint("A: give 5 once total hits 9") == "1:22: expected 'reaches' or 'passes'"
 }
+
+test "a comment doesn't swallow the lines after a lone CR" {
+  expect complaint("# Gala\rpublic: 100\rA: give 5\r") == "1:7: a line has to end with LF or CR LF"
+}
