@@ -1,4 +1,6 @@
+import random
 import ./helpers { cents, fraction }
+import ./worlds { for_each_world, random_world }
 
 fn first_match(text: Str) -> Match {
   :matching(terms) = read_campaign(text).pledges[0].gift else panic("the test's pledge is a match")
@@ -92,4 +94,23 @@ test "a goal has to say what it measures, and how" {
 
 test "a comment doesn't swallow the lines after a lone CR" {
   expect complaint("# Gala\rpublic: 100\rA: give 5\r") == "1:7: a line has to end with LF or CR LF"
+}
+
+fn accepted(text: Str) -> Campaign? {
+  read_campaign(text) catch _ { return none }
+}
+
+test "no line is lost, whichever of Unicode's line breaks come before it" (seed: u32) {
+  odd = each("\r", "\u{b}", "\u{c}", "\u{85}", "\u{2028}", "\u{2029}")
+  var rng = random.new(seed)
+  for_each_world(seed, random_world, world => {
+    var plain = "", mixed = ""
+    for line in world.campaign_text().lines().flat_map(entry => ["# A note", "{entry}"]) {
+      plain.add("{line}\r\n")
+      mixed.add(line + if rng.below(6) == 0 { odd } else { "\n" })
+    }
+
+    expect read_campaign(plain) == read_campaign(world.campaign_text())
+    if accepted(mixed) is some(campaign) { expect campaign == read_campaign(plain) }
+  })
 }
