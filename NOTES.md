@@ -21,4 +21,5 @@
 - Once its goal is met, a match covers all the gifts from its sources, and not just those above the goal.
 - The extra donation is 100 unless `--donation` says otherwise.
 - No sponsor can be named `public` or `others`, match themselves or list a source twice.
+- A line ends with LF or CR LF. Any other line break with text on both sides, such as a lone CR, is refused, even in a comment.
 - Control characters in a name are printed as U+FFFD.

@@ -43,8 +43,9 @@ pub fn read_campaign(text: Str) -> Campaign {
 fn for_each_entry(text: Str, handle: fn(Str, edit Scanner) fails ParseError) {
   for index, content in text.trim_prefix("\u{feff}").lines() {
     var line = scan.new(content)
-    if line.skip_to_token() is none | some('#') { continue }
     {
+      check_is_one_line(line)
+      if line.skip_to_token() is none | some('#') { continue }
       name = read_quoted_name(edit line) else tidy_name(line.eat_until(':'))
       if name.is_empty() or not line.eat_token(":") {
         fail line.error_at(0, "expected 'public:', or a sponsor's name and a colon")
@@ -54,6 +55,19 @@ fn for_each_entry(text: Str, handle: fn(Str, edit Scanner) fails ParseError) {
     } catch error {
       fail ParseError { ..error, line: index + 1 }
     }
+  }
+}
+
+// An editor may show a new line after any of these, which a comment would swallow.
+fn is_line_break(c: Char) -> Bool {
+  c is '\r' | '\u{b}' | '\u{c}' | '\u{85}' | '\u{2028}' | '\u{2029}'
+}
+
+fn check_is_one_line(take line: Scanner) {
+  _ = line.skip_to_token()
+  _ = line.eat_chars_while(c => not is_line_break(c))
+  if not unicode.trim(line.rest).is_empty() {
+    fail line.error("a line has to end with LF or CR LF")
   }
 }
 
