@@ -114,3 +114,10 @@ test "no line is lost, whichever of Unicode's line breaks come before it" (seed:
     if accepted(mixed) is some(campaign) { expect campaign == read_campaign(plain) }
   })
 }
+
+test "a pasted name or comment is what it looks like" {
+  expect complaint("Acme Tools: give 5\nAcme\u{a0}Tools: give 5")
+    == "2:1: 'Acme Tools' already has a pledge"
+  expect complaint("Acme: give 5\nAcme\u{200b}: give 5").ends_with("already has a pledge")
+  expect read_campaign("public: 1\n{each("\u{a0}", "\u{feff}")}# Acme: give 5").pledges.is_empty()
+}
