@@ -121,3 +121,23 @@ test "a pasted name or comment is what it looks like" {
   expect complaint("Acme: give 5\nAcme\u{200b}: give 5").ends_with("already has a pledge")
   expect read_campaign("public: 1\n{each("\u{a0}", "\u{feff}")}# Acme: give 5").pledges.is_empty()
 }
+
+// The text with a no-break or wide space for one of its spaces, or an invisible character added.
+fn disguised(text: Str, edit rng: random.Rng) -> Text {
+  spaces = "\u{a0}\u{2002}\u{2009}\u{202f}\u{3000}".char_list()
+  unseen = "\u{ad}\u{200b}\u{200d}\u{200e}\u{202a}\u{2060}\u{fe0f}\u{feff}".char_list()
+  at = rng.below(text.size)
+  if text[at] == ' ' {
+    return "{text[..at]}{spaces[rng.below(spaces.size)]}{text[at + 1..]}"
+  }
+
+  "{text[..at]}{unseen[rng.below(unseen.size)]}{text[at..]}"
+}
+
+test "a line that looks like a comment or a repeat never adds a pledge" (seed: u32) {
+  line = each("# Acme: give 5", "  #Acme: give 5", "Big Al: give 5", " \"big  al\" : give 5")
+  var rng = random.new(seed)
+  if accepted("Big Al: give 5\n{disguised(line, edit rng)}") is some(campaign) {
+    expect campaign == read_campaign("Big Al: give 5")
+  }
+}
