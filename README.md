@@ -55,7 +55,7 @@ It exits with 0 once it has printed a settlement, even one that names a runaway.
 - An AMOUNT is written as `25` or `1,250.50`, with no currency sign, and a RATE as `50%`, `12.5%` or `1/3`.
 - SOURCES is `others`, for the public and every other sponsor, or a list such as `public + Acme + Birch`.
 - A pledge may end with a goal, as in `once total reaches 500`. It measures the `total` or just the `public`. A tie `reaches` a goal, and it takes a cent more before it `passes`.
-- Each sponsor makes one pledge. Names ignore case. Put a name in double quotes if it has a colon, a comma, a plus, `up to` or `once`.
+- Each sponsor makes one pledge. Names ignore case, invisible characters and the kind or number of spaces between words. Put a name in double quotes if it starts with `#`, or has a colon, a comma, a plus, `up to` or `once`.
 
 Each bill is its exact amount rounded down to the cent. Matches are worked out on the exact amounts, while totals and goals count the cents that are really billed.
 

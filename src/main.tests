@@ -40,6 +40,7 @@ test "a goal that has to be passed is a cent short at a tie" with scenarios {
 test "a name can't send escape codes to the terminal" with scenarios {
   with_tool(() => {
     expect run_command("", input: "A\u{1b}[2J: give 1").stdout.starts_with("A\u{fffd}[2J owes 1.00")
+    expect run_command("", input: "A: match 1% of B\u{1b}[2J").stderr.ends_with("'B\\x1b[2J'\n")
   })
 }
 

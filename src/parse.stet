@@ -45,9 +45,10 @@ fn for_each_entry(text: Str, handle: fn(Str, edit Scanner) fails ParseError) {
     var line = scan.new(content)
     {
       check_is_one_line(line)
-      if line.skip_to_token() is none | some('#') { continue }
+      _ = line.eat_chars_while(c => c.is_space() or unicode.is_default_ignorable(c))
+      if line.peek_byte() is none | some('#') { continue }
       name = read_quoted_name(edit line) else tidy_name(line.eat_until(':'))
-      if name.is_empty() or not line.eat_token(":") {
+      if name_key(name).is_empty() or not line.eat_token(":") {
         fail line.error_at(0, "expected 'public:', or a sponsor's name and a colon")
       }
 
@@ -71,23 +72,33 @@ fn check_is_one_line(take line: Scanner) {
   }
 }
 
-fn is_public(name: Str) -> Bool { unicode.name_key(name) == "public" }
+// Names are the same if they differ only in case, in spacing or in characters that can't be seen.
+fn name_key(name: Str) -> Text {
+  var visible = ""
+  for c in name.chars {
+    if not unicode.is_default_ignorable(c) { visible.push_char(c) }
+  }
 
-fn is_others(name: Str) -> Bool { unicode.name_key(name) == "others" }
+  unicode.name_key(printf.replace_control_chars(tidy_name(visible)))
+}
 
-fn Roster.position(self, name: Str) -> Size? { @positions.get(unicode.name_key(name)) }
+fn is_public(name: Str) -> Bool { name_key(name) == "public" }
+
+fn is_others(name: Str) -> Bool { name_key(name) == "others" }
+
+fn Roster.position(self, name: Str) -> Size? { @positions.get(name_key(name)) }
 
 fn Roster.enroll(edit self, name: Str, line: Scanner) {
   if is_others(name) { fail line.error_at(0, "a sponsor can't be named '{name}'") }
   if @position(name) is not none { fail line.error_at(0, "'{name}' already has a pledge") }
   position = @positions.size
-  @positions[unicode.name_key(name)] = position
+  @positions[name_key(name)] = position
 }
 
 fn read_pledge(edit line: Scanner, sponsor: Str, roster: Roster) -> Pledge {
   gift = read_gift(edit line, sponsor, roster)
   goal: Goal? = if eat_phrase(edit line, "once") { read_goal(edit line) } else { none }
-  Pledge { sponsor, gift, goal }
+  Pledge { sponsor: printf.replace_control_chars(sponsor), gift, goal }
 }
 
 fn read_goal(edit line: Scanner) -> Goal {
@@ -121,9 +132,7 @@ fn read_sources(edit line: Scanner, sponsor: Str, roster: Roster) -> Sources {
       fail line.error_at(start, "expected 'others', 'public' or a sponsor")
     }
 
-    if not seen.add(unicode.name_key(name)) {
-      fail line.error_at(start, "'{name}' is listed twice")
-    }
+    if not seen.add(name_key(name)) { fail line.error_at(start, "'{name}' is listed twice") }
 
     has_more = line.eat_token("+")
 
@@ -166,10 +175,8 @@ fn is_at_clause(take line: Scanner) -> Bool {
   eat_phrase(edit line, "up to") or eat_phrase(edit line, "once")
 }
 
-// Evens out a name's spaces, and makes it safe to print.
-fn tidy_name(name: Str) -> Text {
-  printf.replace_control_chars(unicode.trim(name).words().list().join(" "))
-}
+// Evens out a name's spaces.
+fn tidy_name(name: Str) -> Text { unicode.words(name).join(" ") }
 
 // Reads an amount, and the comma after it if there is one.
 fn read_amount(edit line: Scanner) -> Money {

@@ -122,6 +122,12 @@ test "a pasted name or comment is what it looks like" {
   expect read_campaign("public: 1\n{each("\u{a0}", "\u{feff}")}# Acme: give 5").pledges.is_empty()
 }
 
+test "a source is found whatever invisible characters it has, and a name keeps its own" {
+  campaign = read_campaign("A: match 1% of Bo\u{a0}Li\u{200e}\nBo\u{200c} Li: give 1")
+  expect campaign.pledges[0].gift is :matching(terms) and terms.sources == :named(false, [1])
+  expect campaign.pledges[1].sponsor == "Bo\u{200c} Li"
+}
+
 // The text with a no-break or wide space for one of its spaces, or an invisible character added.
 fn disguised(text: Str, edit rng: random.Rng) -> Text {
   spaces = "\u{a0}\u{2002}\u{2009}\u{202f}\u{3000}".char_list()
