@@ -44,6 +44,9 @@ fn main() -> u8 {
     }
   }
 
+  // Nor can it succeed without reading one, unless the command line only asked for help.
+  claim if result == 0 { parse.read_campaign returned _ or cli.report returned 0 }
+
   options = cli.read<Options>("pledges") catch e { return cli.report(e) }
   input = io.reader_or_stdin(options.file?.path()).read_all() catch e {
     return complain(unreadable_input, "{e}")
