@@ -41,7 +41,7 @@ and [its report](examples/library.out) ends with
       Birch Trust    +36.36
       Cedar Bank     +45.45
 
-It exits with 0 once it has printed a settlement, even one that names a runaway. 1 is a mistake in the campaign, 2 a bad option or an unreadable file, and 3 lost output.
+It exits with 0 once it has printed a settlement, even one that names a runaway. 1 is a mistake in the campaign, 2 a bad option or an unreadable file, and 3 lost output. A closed pipe ends it with 141.
 
 ## Writing a campaign
 
@@ -79,7 +79,7 @@ A *runaway* is a group of uncapped pledges that would drive each other up foreve
 - Its figures are the differences from a settlement that has the donation in it, with a row for each bill that changes. The donation and those rows sum to the headline.
 - It lowers no bill, and adds at least itself, unless it gets someone new named as a runaway.
 
-**Proved of what's printed,** by a run that reads a campaign and exits with 0:
+**Proved of what's printed,** by a run that exits with 0, other than for `--help`:
 - It begins with a paragraph for each sponsor, which opens with their name and their settled bill, to the cent.
 - If they have a goal and aren't a runaway, that paragraph has the amount that triggered them, or else the final amount and the least that would still meet the goal.
 
@@ -90,4 +90,4 @@ A *runaway* is a group of uncapped pledges that would drive each other up foreve
 
 ## Speed
 
-There's no limit on amounts or sponsors. A mixed campaign of 10,000 sponsors took 0.2 seconds. Exact fractions grow long when many sponsors each match many others by name, and 100 who each named about 70 took 8 seconds.
+There's no limit on amounts or sponsors. A mixed campaign of 10,000 sponsors took 0.2 seconds. Exact fractions grow long when many sponsors each match many others by name, and 100 who each named about 70 took 8 seconds. So they do in one large web of names: 300 who each named two at random took under 0.1 seconds, but 1,000 took about a minute.
