@@ -70,7 +70,7 @@ A *runaway* is a group of uncapped pledges that would drive each other up foreve
 - The bills sum to the sponsors' total, and with the public's gifts to the total raised.
 - A pledge with a goal is only billed if that goal is met without it, and without anyone's match of it. The final amounts less its own bill still meet the goal. Nor can several pledges trigger one another in a circle.
 - The amount that triggered a pledge meets its goal, and is what the public gave, or the total that some of the other pledges in force raise without it.
-- A group is only named as a runaway if its pledges are all uncapped matches that drive one another, their goals are met by a total that was reached in turn, and no gifts are large enough to keep them at that total. That holds however little the other givers gave, so long as they gave something.
+- A group is only named as a runaway if its pledges are all uncapped matches that drive one another, their goals had been met, if only by money that's no longer billed, and no gifts were large enough to keep them then. That holds however little the other givers gave, so long as they gave something.
 - Whoever is named as a runaway is billed nothing, and gives nothing for others to match.
 - Every other pledge whose goal is met gives what it promised, rounded down to the cent, and nobody gives less in any other outcome that keeps those promises.
 - Settling never loops forever.
@@ -90,4 +90,4 @@ A *runaway* is a group of uncapped pledges that would drive each other up foreve
 
 ## Speed
 
-There's no limit on amounts or sponsors. A mixed campaign of 10,000 sponsors took 0.2 seconds. Exact fractions grow long when many sponsors each match many others by name, and 100 who each named about 70 took 8 seconds. So they do in one large web of names: 300 who each named two at random took under 0.1 seconds, but 1,000 took about a minute.
+There's no limit on amounts or sponsors. A mixed campaign of 10,000 sponsors took 0.2 seconds. Exact fractions grow long when many sponsors each match many others by name, and 100 who each named about 70 took 8 seconds. They also grow in one large web of names: 300 who each named two at random took under 0.1 seconds, but 1,000 took about a minute.
