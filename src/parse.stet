@@ -5,6 +5,7 @@ import scan { ParseError, Scanner }
 import unicode
 import ./campaign { Campaign, Comparison, Gift, Goal, Match, Measure, Pledge, Rate, Sources }
 import ./money { Money }
+import ./names { name_key, tidy_name }
 import ./ratio { Ratio }
 
 const letters = ascii_set_where(c => c.is_letter())
@@ -70,16 +71,6 @@ fn check_is_one_line(take line: Scanner) {
   if not unicode.trim(line.rest).is_empty() {
     fail line.error("a line has to end with LF or CR LF")
   }
-}
-
-// Names are the same if they differ only in case, in spacing or in characters that can't be seen.
-fn name_key(name: Str) -> Text {
-  var visible = ""
-  for c in name.chars {
-    if not unicode.is_default_ignorable(c) { visible.push_char(c) }
-  }
-
-  unicode.name_key(printf.replace_control_chars(tidy_name(visible)))
 }
 
 fn is_public(name: Str) -> Bool { name_key(name) == "public" }
@@ -174,9 +165,6 @@ fn read_bare_name(edit line: Scanner) -> Text {
 fn is_at_clause(take line: Scanner) -> Bool {
   eat_phrase(edit line, "up to") or eat_phrase(edit line, "once")
 }
-
-// Evens out a name's spaces.
-fn tidy_name(name: Str) -> Text { unicode.words(name).join(" ") }
 
 // Reads an amount, and the comma after it if there is one.
 fn read_amount(edit line: Scanner) -> Money {

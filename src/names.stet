@@ -1,0 +1,16 @@
+// How the names of sponsors and donors are compared.
+import printf
+import unicode
+
+// Names are the same if they differ only in case, in spacing or in characters that can't be seen.
+pub fn name_key(name: Str) -> Text {
+  var visible = ""
+  for c in name.chars {
+    if not unicode.is_default_ignorable(c) { visible.push_char(c) }
+  }
+
+  unicode.name_key(printf.replace_control_chars(tidy_name(visible)))
+}
+
+// Evens out a name's spaces.
+pub fn tidy_name(name: Str) -> Text { unicode.words(name).join(" ") }
