@@ -1,9 +1,16 @@
 // What the public gave, and what each sponsor promised. Throughout the program, a sponsor is known
 // by the position of their pledge in the campaign.
+import ./giving { Giving }
 import ./money { Money }
 import ./ratio { Ratio }
 
-pub data Campaign { public: Money, pledges: List<Pledge> }
+// A list can be long, so it's added up just once.
+pub type Campaign {
+  pub readonly giving: Giving,
+  pub readonly pledges: List<Pledge>,
+  pub readonly public: Money,
+}
+  claim @public.value() == @giving.cents()
 
 pub data Pledge { sponsor: Text, gift: Gift, goal: Goal? }
 
@@ -23,6 +30,13 @@ pub data Goal { measure: Measure, comparison: Comparison, amount: Money }
 pub type Measure = total | public
 
 pub type Comparison = reaches | passes
+
+pub fn Campaign.new(take giving: Giving, take pledges: List<Pledge>) -> Campaign {
+  claim result.giving == giving and result.pledges == pledges
+
+  public = giving.total()
+  Campaign { giving, pledges, public }
+}
 
 pub fn Goal.is_met_by(self, progress: Money) -> Bool {
   match @comparison {

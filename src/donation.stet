@@ -1,4 +1,5 @@
 // Explains what one more public donation would add.
+import time { Date }
 import unicode
 import ./campaign { Campaign, Pledge }
 import ./money { Money }
@@ -19,26 +20,38 @@ fn Change.between(before: Money, after: Money) -> Change {
 
 data Row { sponsor: Size, change: Change, note: Text? }
 
-pub type Forecast { donation: Money, headline: Change, total: Money, rows: List<Row> }
+pub type Forecast { donation: Money, day: Date?, headline: Change, total: Money, rows: List<Row> }
   // The donation and the sponsors' rows sum to the headline.
   claim @headline.value() == @donation.value() + @rows.sum(row => row.change.value())
 
 // The whole campaign is settled again, since no multiplier holds across a cap or a goal.
-pub fn Forecast.new(campaign: Campaign, before: Settlement, donation: Money) -> Forecast {
+// The donation comes from a new donor on `day`, which is none if the campaign has no list.
+pub fn Forecast.new(
+  campaign: Campaign,
+  before: Settlement,
+  donation: Money,
+  day: Date? = none,
+) -> Forecast {
   proved require settle(campaign) returns _ and before == settle(campaign)
 
   // What the donation is said to add is what it would really add.
   claim result.donation == donation
-    and result.compares(before, settle(with_donation(campaign, donation)))
+    and result.day == day
+    and result.compares(before, settle(with_donation(campaign, donation, day)))
 
   // A donation only lowers a bill, or adds less than itself, if it starts a runaway.
-  claim if settle(with_donation(campaign, donation)).names_no_more_than(before) {
+  claim if settle(with_donation(campaign, donation, day)).names_no_more_than(before) {
     result.headline.value() >= donation.value()
       and every row in result.rows { not row.change.is_loss }
   }
 
-  after = settle(with_donation(campaign, donation))
-  proof more_public_money_lowers_no_bill(campaign, before, with_donation(campaign, donation), after)
+  after = settle(with_donation(campaign, donation, day))
+  proof more_public_money_lowers_no_bill(
+    campaign,
+    before,
+    with_donation(campaign, donation, day),
+    after,
+  )
 
   var rows = List<Row>()
   for sponsor, pledge in campaign.pledges {
@@ -53,14 +66,14 @@ pub fn Forecast.new(campaign: Campaign, before: Settlement, donation: Money) -> 
   }
 
   total = after.outcome.total
-  Forecast { donation, headline: Change.between(before.outcome.total, total), total, rows }
+  Forecast { donation, day, headline: Change.between(before.outcome.total, total), total, rows }
 }
 
-fn with_donation(campaign: Campaign, donation: Money) -> Campaign {
+fn with_donation(campaign: Campaign, donation: Money, day: Date?) -> Campaign {
   claim result.pledges == campaign.pledges
   claim result.public.value() == campaign.public.value() + donation.value()
 
-  Campaign { ..campaign, public: campaign.public.add(donation) }
+  Campaign(campaign.giving.with_donation(donation, day), campaign.pledges)
 }
 
 spec fn Forecast.compares(self, before: Settlement, after: Settlement) -> Bool {
@@ -119,7 +132,8 @@ pub fn Forecast.explain(self, campaign: Campaign) -> Text {
 
   // The total can fall, if the donation triggers a runaway.
   verb = if @headline.is_loss { "lose" } else { "add" }
-  "One more public donation of {@donation} would {verb} {@headline.amount}, "
+  from_whom = if @day is some(date) { " from a new donor on {date}" } else { "" }
+  "One more public donation of {@donation}{from_whom} would {verb} {@headline.amount}, "
     + "for a total of {@total}:\n"
     + unicode.format_table(table, [:left, :right])
 }

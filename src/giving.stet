@@ -7,3 +7,39 @@ pub data DatedGift { date: Date, amount: Money }
 
 // All that one person on the list gave.
 pub data Donor { gifts: List<DatedGift> }
+
+// `unlisted` is the campaign's `public:` lines, which have no donor or date.
+pub data Giving { unlisted: Money, donors: List<Donor> = [] }
+
+pub spec fn Donor.cents(self) -> Int { @gifts.sum(gift => gift.amount.value()) }
+
+pub spec fn Giving.cents(self) -> Int { @unlisted.value() + @donors.sum(donor => donor.cents()) }
+
+fn Donor.total(self) -> Money {
+  claim result.value() == @cents()
+
+  var sum = Money.zero()
+  for gift in @gifts { sum = sum.add(gift.amount) }
+  sum
+}
+
+pub fn Giving.total(self) -> Money {
+  claim result.value() == @cents()
+
+  var sum = @unlisted
+  for donor in @donors { sum = sum.add(donor.total()) }
+  sum
+}
+
+// Returns none if the list has no gifts.
+pub fn Giving.latest_date(self) -> Date? {
+  @donors.flat_map(donor => donor.gifts.map(gift => gift.date)).max()
+}
+
+// Adds a gift from a new donor on that day, or with no day, one more `public:` line.
+pub fn Giving.with_donation(self, amount: Money, day: Date?) -> Giving {
+  claim result.cents() == @cents() + amount.value()
+
+  date = day else return Giving { ..self, unlisted: @unlisted.add(amount) }
+  Giving { ..self, donors: @donors + [Donor { gifts: [DatedGift { date, amount }] }] }
+}

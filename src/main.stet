@@ -1,10 +1,13 @@
-// pledges [FILE] [--donation AMOUNT]
+// pledges [FILE] [--donation AMOUNT] [--gifts FILE [--on DATE]]
 //
 // Reads a campaign from the file or from standard input, and prints its settlement.
 import cli
 import io
+import scan { ParseError }
 import system
+import time { Date }
 import ./donation { Forecast }
+import ./donor_list { ListError }
 import ./money { Money }
 import ./parse
 import ./report
@@ -22,23 +25,30 @@ const default_donation: Money = Money.read("100") else panic("that's an amount")
 //
 // Arguments:
 data Options {
-  file: cli.FileOrDash?,               // the campaign, or else standard input
+  file: cli.FileOrDash?,  // the campaign, or else standard input
   donation: Money = default_donation,  // show what one more public gift of this size would add
-}
+  gifts: cli.File?,  // a CSV list of public gifts, with date, donor and amount columns
+  on: Date?,  // the day of that one more gift, or else the list's latest date
+} where on is none or gifts is not none, "--on needs --gifts"
 
-Options is cli.Cli { file as "FILE", donation as "-d --donation AMOUNT" }
+Options is cli.Cli {
+  file as "FILE", donation as "-d --donation AMOUNT", gifts as "--gifts FILE", on as "--on DATE"
+}
 
 const invalid_campaign = 1
 const unreadable_input = 2
+const bad_option = 2
 const lost_output = 3
 
 fn complain(exit_code: u8, message: Str) -> u8 {
   io.report(exit_code, "pledges: {system.unquoted_line(message)}")
 }
 
+fn read_list(file: cli.File?) -> List<u8>? { io.read((try file).path()) }
+
 fn main() -> u8 {
   // Once it has read a campaign, it only succeeds by printing the bills that settle that campaign.
-  claim every parse.read_campaign(_) returned campaign {
+  claim every parse.read_campaign(_, _) returned campaign {
     if result == 0 {
       io.printed() is some(printed) and report.opens_with_bills(printed, campaign, settle(campaign))
     }
@@ -52,15 +62,28 @@ fn main() -> u8 {
     return complain(unreadable_input, "{e}")
   }
 
+  list = read_list(options.gifts) catch e { return complain(unreadable_input, "{e}") }
+
   text = input.utf8() else return complain(invalid_campaign, "the campaign isn't UTF-8 text")
-  campaign = parse.read_campaign(text) catch e {
-    return complain(invalid_campaign, "line {e.line}, column {e.column}: {e.message}")
+  campaign = parse.read_campaign(text, list) catch e {
+    return complain(invalid_campaign, match e {
+      ParseError(mistake) => "line {mistake.line}, column {mistake.column}: {mistake.message}"
+      ListError(mistake) => {
+        file = options.gifts else panic("a list was read")
+        "{file.text()}, line {mistake.line}: {mistake.message}"
+      }
+    })
+  }
+
+  day = options.on else campaign.giving.latest_date()
+  if list is not none and day is none {
+    return complain(bad_option, "the list has no gifts, so --on has to date the next donation")
   }
 
   settlement = settle(campaign)
   output = report.statement(campaign, settlement)
     + "\n"
-    + Forecast(campaign, settlement, options.donation).explain(campaign)
+    + Forecast(campaign, settlement, options.donation, day).explain(campaign)
   io.with_stdout(print => print(output)) catch e {
     return complain(lost_output, "the output is incomplete: {e}")
   }

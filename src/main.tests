@@ -79,3 +79,60 @@ test "every word and figure of the report is the model's" (seed: u32, drawn: Don
     }
   }))
 }
+
+// Runs the tool on campaign.txt and gifts.csv.
+fn run_with_list(campaign: Str, list: Str, options: Str = "") -> CommandResult {
+  write_file("campaign.txt", campaign)
+  write_file("gifts.csv", list)
+  run_command("campaign.txt --gifts gifts.csv {options}")
+}
+
+const header = "date,donor,amount\n"
+
+test "one more donation is on the list's latest date, unless --on gives one" with scenarios {
+  with_tool(() => {
+    campaign = "public: 1\nA: match 50% of public"
+    list = "{header}2026-12-01,Ann,3\n2027-01-02,Ann,0\n2026-12-31,Bo,6"
+    expect run_with_list(campaign, list).stdout
+      .contains("of 100.00 from a new donor on 2027-01-02 would add 150.00, for a total of 165.00")
+    expect run_with_list(campaign, each(list, header), "--on 2020-02-29").stdout
+      .contains("of 100.00 from a new donor on 2020-02-29 would add 150.00")
+  })
+}
+
+test "a mistake in the list is refused with its file and line" with scenarios {
+  with_tool(() => {
+    expect run_with_list(
+      "Acme Tools: give 500 once total reaches 600\n",
+      "{header}2026-12-01,Ann,100\n2026-12-02,ACME  tools,500\n",
+    )
+      == CommandResult {
+        exit_code: 1,
+        stderr: "pledges: gifts.csv, line 3: 'ACME tools' is a sponsor, "
+          + "so this may be their pledge being paid\n",
+      }
+
+    expect run_with_list(
+      "Acme: match 100% of public\n",
+      "{header}2027-02-28,Ann,100\n2027-02-29,Bo,100\n",
+    )
+      == CommandResult {
+        exit_code: 1,
+        stderr: "pledges: gifts.csv, line 3: expected a real date, such as 2026-12-01\n",
+      }
+  })
+}
+
+test "a list that can't be read, or a donation that can't be dated, exits with 2" with scenarios {
+  with_tool(() => {
+    write_file("none.csv", header)
+    (options, reason) = each(
+      ("--gifts missing.csv", "no such file"),
+      ("--gifts none.csv", "the list has no gifts"),
+      ("--gifts none.csv --on 2027-02-29", "--on"),
+      ("--on 2026-12-01", "--on needs --gifts"),
+    )
+    refused = run_command("library.txt {options}")
+    expect refused.exit_code == 2 and refused.stdout.is_empty() and refused.stderr.contains(reason)
+  })
+}

@@ -4,6 +4,8 @@ import printf
 import scan { ParseError, Scanner }
 import unicode
 import ./campaign { Campaign, Comparison, Gift, Goal, Match, Measure, Pledge, Rate, Sources }
+import ./donor_list { read_donors }
+import ./giving { Giving }
 import ./money { Money }
 import ./names { name_key, tidy_name }
 import ./ratio { Ratio }
@@ -16,19 +18,20 @@ const word_ends = ascii_set(" \t+,")
 // Each sponsor's position, by the key of their name.
 type Roster { positions: Map<Text, Size> = Map() }
 
-pub fn read_campaign(text: Str) -> Campaign {
+// A mistake in the text fails with a ParseError, and one in the donor list with a ListError.
+pub fn read_campaign(text: Str, list: [u8]? = none) -> Campaign {
   // A pledge may match a sponsor who's further down, so the names are read first.
   var roster = Roster {}
   for_each_entry(text, (name, edit line) => {
     if not is_public(name) { roster.enroll(name, line) }
   })
 
-  var campaign = Campaign { public: Money.zero(), pledges: [] }
+  var giving = Giving { unlisted: Money.zero() }, pledges = List<Pledge>()
   for_each_entry(text, (name, edit line) => {
     if is_public(name) {
-      campaign.public = campaign.public.add(read_amount(edit line))
+      giving.unlisted = giving.unlisted.add(read_amount(edit line))
     } else {
-      campaign.pledges.push(read_pledge(edit line, name, roster))
+      pledges.push(read_pledge(edit line, name, roster))
     }
 
     if line.skip_to_token() is not none {
@@ -36,7 +39,11 @@ pub fn read_campaign(text: Str) -> Campaign {
     }
   })
 
-  campaign
+  if list is some(csv) {
+    giving.donors = read_donors(csv, Set.of(roster.positions.keys()))
+  }
+
+  Campaign(giving, pledges)
 }
 
 // Calls `handle` for each line that isn't blank or a comment, with the name before its colon and a

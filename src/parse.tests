@@ -8,13 +8,16 @@ fn first_match(text: Str) -> Match {
 }
 
 fn complaint(text: Str) -> Text {
-  _ = read_campaign(text) catch error { return "{error.line}:{error.column}: {error.message}" }
+  _ = read_campaign(text) catch ParseError(error) {
+    return "{error.line}:{error.column}: {error.message}"
+  }
+
   "accepted"
 }
 
 test "public gifts add up, past comments, blank lines and a byte-order mark" {
   expect read_campaign("\u{feff}# Gala\r\npublic: 1,000\r\n\r\n  Public : 0.50\r\n")
-    == Campaign { public: cents(100_050), pledges: [] }
+    == Campaign(Giving { unlisted: cents(100_050) }, [])
   expect read_campaign("").public == cents(0)
 }
 
@@ -146,4 +149,17 @@ test "a line that looks like a comment or a repeat never adds a pledge" (seed: u
   if accepted("Big Al: give 5\n{disguised(line, edit rng)}") is some(campaign) {
     expect campaign == read_campaign("Big Al: give 5")
   }
+}
+
+test "a list's gifts are added to the public lines" {
+  list = "date,donor,amount\n2026-12-01,Ann,2\n2026-12-01,public,3\n2026-12-01,Ann,2"
+  expect read_campaign("public: 1\nA: give 5\npublic: 0.50", list.bytes).public == cents(850)
+}
+
+test "a donor is known for a sponsor, even one whose name isn't printed as it was written" {
+  list = "date,donor,amount\n2026-12-01,acme,2"
+  expect read_campaign(
+    "Ac{each("", "\u{202a}", "\u{200b}")}me: give 5",
+    list.bytes,
+  ) fails donor_list.ListError { line: 2, .. }
 }
