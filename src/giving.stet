@@ -15,6 +15,8 @@ pub spec fn Donor.cents(self) -> Int { @gifts.sum(gift => gift.amount.value()) }
 
 pub spec fn Giving.cents(self) -> Int { @unlisted.value() + @donors.sum(donor => donor.cents()) }
 
+pub spec fn Giving.paying_donors(self) -> Int { @donors.count(donor => donor.cents() > 0) }
+
 fn Donor.total(self) -> Money {
   claim result.value() == @cents()
 
@@ -31,6 +33,13 @@ pub fn Giving.total(self) -> Money {
   sum
 }
 
+// How many different donors gave more than zero.
+pub fn Giving.donor_count(self) -> Size {
+  claim result == @paying_donors()
+
+  @donors.count(donor => not donor.total().is_zero())
+}
+
 // Returns none if the list has no gifts.
 pub fn Giving.latest_date(self) -> Date? {
   @donors.flat_map(donor => donor.gifts.map(gift => gift.date)).max()
@@ -39,6 +48,7 @@ pub fn Giving.latest_date(self) -> Date? {
 // Adds a gift from a new donor on that day, or with no day, one more `public:` line.
 pub fn Giving.with_donation(self, amount: Money, day: Date?) -> Giving {
   claim result.cents() == @cents() + amount.value()
+  claim result.paying_donors() == @paying_donors() + Int(day is not none and amount.value() > 0)
 
   date = day else return Giving { ..self, unlisted: @unlisted.add(amount) }
   Giving { ..self, donors: @donors + [Donor { gifts: [DatedGift { date, amount }] }] }

@@ -136,3 +136,23 @@ test "a list that can't be read, or a donation that can't be dated, exits with 2
     expect refused.exit_code == 2 and refused.stdout.is_empty() and refused.stderr.contains(reason)
   })
 }
+
+test "a donor goal counts the different donors who gave something, and no sponsors" with scenarios {
+  with_tool(() => {
+    campaign = "public: 9\nA: give 1 once donors reach 1,200\nB: give 2 once donors reach 1,201"
+    rows = List.filled_by(1_200, i => "2026-12-01,Donor {i},1\n").join("")
+    list = "{header}{rows}2026-12-01,DONOR 7,1\n2026-12-01,Donor 8,0\n2026-12-01,Nil,0"
+    output = run_with_list(campaign, list).stdout
+    expect output.starts_with("""
+      A owes 1.00
+        Promised a lump sum of 1.00, once donors reach 1,200.
+        Triggered: the donor count is 1,200.
+
+      B owes 0.00
+        Promised a lump sum of 2.00, once donors reach 1,201.
+        Not triggered: the donor count is 1,200, which is 1 short.
+      """)
+    expect output.ends_with("+2.00  is triggered\n")
+    expect run_with_list(campaign, list, "--donation 0").stdout.contains("would add 0.00,")
+  })
+}

@@ -9,8 +9,6 @@ pub spec fn Money.value(self) -> Int { @cents.value() }
 
 pub fn Money.zero() -> Money { Money { cents: Nat.zero() } }
 
-pub fn Money.one_cent() -> Money { Money { cents: Nat.from_u64(1) } }
-
 pub fn Money.is_zero(self) -> Bool { @cents.is_zero() }
 
 pub fn Money.is_below(self, other: Money) -> Bool { @cents.compare(other.cents) < 0 }
@@ -60,7 +58,7 @@ pub Money is FromText {
 }
 
 // Commas are optional, but have to mark thousands. Whoever writes 12,50 doesn't mean 1,250.
-fn is_well_grouped(whole: Str) -> Bool {
+pub fn is_well_grouped(whole: Str) -> Bool {
   (first, after_comma) = whole.cut(',')
   rest = after_comma else return not first.is_empty()
   1 <= first.size <= 3

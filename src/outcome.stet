@@ -1,6 +1,6 @@
 // The bills and totals that follow from a given set of pledges.
 import ./audit
-import ./campaign { Campaign, Measure, Pledge }
+import ./campaign { Campaign, Pledge }
 import ./flow { Flow }
 import ./gifts { Gifts }
 import ./matching
@@ -55,14 +55,7 @@ fn Outcome.of_gifts(in_force: [Bool], take gifts: Gifts) -> Outcome {
   Outcome { in_force, gifts, bills, public, sponsors_total, total }
 }
 
-// The amount that counts toward a goal. It's money that's really billed, and not the exact gifts.
-pub fn Outcome.progress(self, measure: Measure) -> Money {
-  match measure {
-    :total => @total
-    :public => @public
-  }
-}
-
-pub spec fn Outcome.meets_goal_of(self, pledge: Pledge) -> Bool {
-  is_goal_met(pledge, @public.value(), @total.value())
+// What counts toward a goal is money that's really billed, and not the exact gifts.
+pub spec fn Outcome.meets_goal_of(self, campaign: Campaign, pledge: Pledge) -> Bool {
+  is_goal_met(campaign, pledge, @total.value())
 }

@@ -6,7 +6,7 @@ import unicode
 import ./campaign { Campaign, Comparison, Gift, Goal, Match, Measure, Pledge, Rate, Sources }
 import ./donor_list { read_donors }
 import ./giving { Giving }
-import ./money { Money }
+import ./money { Money, is_well_grouped }
 import ./names { name_key, tidy_name }
 import ./ratio { Ratio }
 
@@ -31,7 +31,12 @@ pub fn read_campaign(text: Str, list: [u8]? = none) -> Campaign {
     if is_public(name) {
       giving.unlisted = giving.unlisted.add(read_amount(edit line))
     } else {
-      pledges.push(read_pledge(edit line, name, roster))
+      pledge = read_pledge(edit line, name, roster)
+      if list is none and needs_list(pledge) {
+        fail line.error_at(0, "this pledge needs a list of gifts, from --gifts")
+      }
+
+      pledges.push(pledge)
     }
 
     if line.skip_to_token() is not none {
@@ -99,14 +104,21 @@ fn read_pledge(edit line: Scanner, sponsor: Str, roster: Roster) -> Pledge {
   Pledge { sponsor: printf.replace_control_chars(sponsor), gift, goal }
 }
 
+fn needs_list(pledge: Pledge) -> Bool { pledge.goal?.measure == :donors }
+
 fn read_goal(edit line: Scanner) -> Goal {
   measure_start = token_start(edit line)
   measure = Measure.from_name(line.eat_word(letters))
-    else fail line.error_at(measure_start, "expected 'total' or 'public'")
+    else fail line.error_at(measure_start, "expected 'donors', 'total' or 'public'")
+  if measure is :donors {
+    if not eat_phrase(edit line, "reach") { fail line.error("expected 'reach'") }
+    return Goal { measure, comparison: :reaches, target: read_donor_count(edit line) }
+  }
+
   comparison_start = token_start(edit line)
   comparison = Comparison.from_name(line.eat_word(letters))
     else fail line.error_at(comparison_start, "expected 'reaches' or 'passes'")
-  Goal { measure, comparison, amount: read_amount(edit line) }
+  Goal { measure, comparison, target: read_amount(edit line).cents }
 }
 
 fn read_gift(edit line: Scanner, sponsor: Str, roster: Roster) -> Gift {
@@ -178,6 +190,19 @@ fn read_amount(edit line: Scanner) -> Money {
   start = token_start(edit line)
   Money.read(line.eat_while(amount_characters).trim_suffix(","))
     else fail line.error_at(start, "expected an amount, such as 25 or 1,250.50")
+}
+
+// Reads a count, and the comma after it if there is one.
+fn read_donor_count(edit line: Scanner) -> Nat {
+  start = token_start(edit line)
+  text = line.eat_while(amount_characters).trim_suffix(",")
+  if is_well_grouped(text)
+      and parse_digits(text.replace(",", "")) is some(count)
+      and not count.is_zero() {
+    return count
+  }
+
+  fail line.error_at(start, "expected a whole number of 1 or more, such as 200")
 }
 
 fn read_rate(edit line: Scanner) -> Rate {

@@ -7,8 +7,10 @@ fn first_match(text: Str) -> Match {
   terms
 }
 
-fn complaint(text: Str) -> Text {
-  _ = read_campaign(text) catch ParseError(error) {
+const no_gifts = "date,donor,amount".bytes
+
+fn complaint(text: Str, list: [u8]? = none) -> Text {
+  _ = read_campaign(text, list) catch ParseError(error) {
     return "{error.line}:{error.column}: {error.message}"
   }
 
@@ -85,13 +87,13 @@ test "names that would count a gift twice are refused" {
 test "any pledge can end with a goal" {
   gift = each("give 5", "give 5,", "match 1% of public", "match 1% of others, up to 1,000,")
   expect read_campaign("A: {gift} once total passes 9").pledges[0].goal
-    == Goal { measure: :total, comparison: :passes, amount: cents(900) }
+    == Goal { measure: :total, comparison: :passes, target: cents(900).cents }
   expect read_campaign("A: {gift} once public reaches 9").pledges[0].goal
-    == Goal { measure: :public, comparison: :reaches, amount: cents(900) }
+    == Goal { measure: :public, comparison: :reaches, target: cents(900).cents }
 }
 
 test "a goal has to say what it measures, and how" {
-  expect complaint("A: give 5 once we pass 9") == "1:16: expected 'total' or 'public'"
+  expect complaint("A: give 5 once we pass 9") == "1:16: expected 'donors', 'total' or 'public'"
   expect complaint("A: give 5 once total hits 9") == "1:22: expected 'reaches' or 'passes'"
 }
 
@@ -162,4 +164,20 @@ test "a donor is known for a sponsor, even one whose name isn't printed as it wa
     "Ac{each("", "\u{202a}", "\u{200b}")}me: give 5",
     list.bytes,
   ) fails donor_list.ListError { line: 2, .. }
+}
+
+test "any pledge can wait for a number of donors, if there's a list" {
+  text =
+    "A: {each("give 5", "match 1% of others, up to 9,")} once donors reach {each("1200", "1,200")}"
+  expect read_campaign(text, no_gifts).pledges[0].goal
+    == Goal { measure: :donors, comparison: :reaches, target: Nat.from_u64(1_200) }
+  expect complaint("\n{text}") == "2:1: this pledge needs a list of gifts, from --gifts"
+}
+
+test "donors reach a whole number of 1 or more" {
+  count = each("0", "000", "2.5", "2.00", "-1", "1,20", "1,2.5", "")
+  expect complaint("A: give 5 once donors reach {count}", no_gifts)
+    == "1:29: expected a whole number of 1 or more, such as 200"
+  expect complaint("A: give 5 once donors {each("reaches", "pass")} 9", no_gifts)
+    == "1:23: expected 'reach'"
 }

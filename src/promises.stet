@@ -1,5 +1,5 @@
 // What the pledges mean, in the terms that claims use. None of this is run.
-import ./campaign { Campaign, Pledge, Sources }
+import ./campaign { Campaign, Goal, Pledge, Sources }
 
 // A gift for each sponsor. Any fractions of a cent can be written this way.
 pub spec data Plan { parts_per_cent: Int, gifts: List<Int> }
@@ -146,15 +146,28 @@ pub spec fn drives(campaign: Campaign, source: Int, matcher: Int) -> Bool {
   }
 }
 
-pub spec fn is_goal_met(pledge: Pledge, public_cents: Int, total_cents: Int) -> Bool {
+// What the goal measures, in cents or in donors, once this total has been raised.
+pub spec fn measured(campaign: Campaign, goal: Goal, total_cents: Int) -> Int {
+  match goal.measure {
+    :total => total_cents
+    :public => campaign.public.value()
+    :donors => campaign.donor_count.value()
+  }
+}
+
+pub spec fn is_enough(goal: Goal, progress: Int) -> Bool {
+  progress > goal.target.value()
+    or (progress == goal.target.value() and goal.comparison is :reaches)
+}
+
+pub spec fn is_goal_met(campaign: Campaign, pledge: Pledge, total_cents: Int) -> Bool {
   goal = pledge.goal else return true
-  cents = if goal.measure is :public { public_cents } else { total_cents }
-  cents > goal.amount.value() or (cents == goal.amount.value() and goal.comparison is :reaches)
+  is_enough(goal, measured(campaign, goal, total_cents))
 }
 
 // For each sponsor, whether this total and the public's gifts meet their goal.
 pub spec fn goals_met_by(campaign: Campaign, total_cents: Int) -> [Bool] {
-  campaign.pledges.map(pledge => is_goal_met(pledge, campaign.public.value(), total_cents))
+  campaign.pledges.map(pledge => is_goal_met(campaign, pledge, total_cents))
 }
 
 pub proof fn source_is_matched(plan: Plan, sponsor: Int, sources: Sources, source: Int) {

@@ -1,10 +1,11 @@
 // Explains a settlement in words.
+import big { Nat }
 import unicode
 import ./campaign { Campaign, Goal, Match, Pledge, Sources }
 import ./gifts { Gifts }
 import ./money { Money, exact_text, spelled }
 import ./outcome { Outcome }
-import ./promises { is_goal_met }
+import ./promises { is_enough, measured }
 import ./ratio { Ratio }
 import ./settle { Settlement }
 
@@ -47,43 +48,50 @@ spec fn states_bill(
   bill = settlement.outcome.bills.get(sponsor) else return false
   paragraph.starts_with(pledge.sponsor.bytes + " owes ".bytes + spelled(bill.value()) + "\n".bytes)
     and (pledge.goal is none or settlement.is_runaway(sponsor) or any line: Text {
-      states_goal(line, pledge, settlement, sponsor) and paragraph.contains(line)
+      states_goal(line, campaign, settlement, sponsor) and paragraph.contains(line)
     })
 }
 
 // A shortfall is the least that would meet the goal.
-spec fn states_goal(line: [u8], pledge: Pledge, settlement: Settlement, sponsor: Size) -> Bool {
+spec fn states_goal(line: [u8], campaign: Campaign, settlement: Settlement, sponsor: Size) -> Bool {
+  pledge = campaign.pledges.get(sponsor) else return false
   goal = pledge.goal else return false
-  is_public = goal.measure is :public
-  measured = if is_public { "public giving".bytes } else { "the total".bytes }
-  if settlement.unlocked_by.get(sponsor) is some(some(amount)) {
+  is_count = goal.measure is :donors
+  what = if goal.measure is :public { "public giving".bytes } else { "the total".bytes }
+  if settlement.unlocked_by.get(sponsor) is some(some(trigger)) {
+    if is_count {
+      return line
+        == "Triggered: the donor count is ".bytes + figure(goal, trigger.value()) + ".".bytes
+    }
+
     return line
       == "Triggered: ".bytes
-        + measured
+        + what
         + " got to ".bytes
-        + spelled(amount.value())
+        + figure(goal, trigger.value())
         + " without this pledge.".bytes
   }
 
-  cents = if is_public {
-    settlement.outcome.public.value()
-  } else {
-    settlement.outcome.total.value()
-  }
-
-  any short: Money {
-    is_goal_met(pledge, cents + short.value(), cents + short.value())
-      and not is_goal_met(pledge, cents + short.value() - 1, cents + short.value() - 1)
+  progress = measured(campaign, goal, settlement.outcome.total.value())
+  any short: Nat {
+    is_enough(goal, progress + short.value())
+      and not is_enough(goal, progress + short.value() - 1)
       and short.value() > 0
       and line
-        == "Not triggered: without this pledge ".bytes
-          + measured
+        == "Not triggered: ".bytes
+          + (if is_count { "the donor count".bytes } else { "without this pledge ".bytes + what })
           + " is ".bytes
-          + spelled(cents)
+          + figure(goal, progress)
           + ", which is ".bytes
-          + spelled(short.value())
+          + figure(goal, short.value())
           + " short.".bytes
   }
+}
+
+// How this many of the goal's cents or donors are written.
+spec fn figure(goal: Goal, number: Int) -> [u8] {
+  if number < 0 { return [] }
+  if goal.measure is :donors { decimal_with_commas(number) } else { spelled(number) }
 }
 
 fn paragraph(campaign: Campaign, settlement: Settlement, sponsor: Size) -> Text {
@@ -125,7 +133,13 @@ fn promise(campaign: Campaign, pledge: Pledge) -> Text {
   }
 
   if pledge.goal is some(goal) {
-    clauses.push("once {subject(goal)} {goal.comparison.name} {goal.amount}")
+    event = if goal.measure is :donors {
+      "donors reach"
+    } else {
+      "{subject(goal)} {goal.comparison.name}"
+    }
+
+    clauses.push("once {event} {quantity(goal, goal.target)}")
   }
 
   clauses.join(", ")
@@ -142,22 +156,35 @@ fn subject(goal: Goal) -> Text {
   match goal.measure {
     :total => "the total"
     :public => "public giving"
+    :donors => "the donor count"
   }
+}
+
+fn quantity(goal: Goal, number: Nat) -> Text {
+  claim result.bytes == figure(goal, number.value())
+
+  if goal.measure is :donors { number.decimal().with_commas() } else { "{Money { cents: number }}" }
 }
 
 fn goal_line(campaign: Campaign, settlement: Settlement, sponsor: Size) -> Text {
   proved require settlement.accounts_for_goals(campaign) and not settlement.is_runaway(sponsor)
 
-  claim states_goal(result, campaign.pledges[sponsor], settlement, sponsor)
+  claim states_goal(result, campaign, settlement, sponsor)
 
   goal = campaign.pledges[sponsor].goal else panic("the caller saw a goal")
-  if settlement.unlocked_by[sponsor] is some(amount) {
-    return "Triggered: {subject(goal)} got to {amount} without this pledge."
+  is_count = goal.measure is :donors
+  if settlement.unlocked_by[sponsor] is some(trigger) {
+    if is_count {
+      return "Triggered: {subject(goal)} is {quantity(goal, trigger)}."
+    }
+
+    return "Triggered: {subject(goal)} got to {quantity(goal, trigger)} without this pledge."
   }
 
-  progress = settlement.outcome.progress(goal.measure)
-  short = goal.least_to_meet().distance(progress)
-  "Not triggered: without this pledge {subject(goal)} is {progress}, which is {short} short."
+  progress = campaign.progress(goal.measure, settlement.outcome.total)
+  short = goal.least_to_meet().checked_sub(progress) else panic("the goal is missed")
+  what = if is_count { subject(goal) } else { "without this pledge {subject(goal)}" }
+  "Not triggered: {what} is {quantity(goal, progress)}, which is {quantity(goal, short)} short."
 }
 
 // The lines that show how a match was worked out. A lump sum has none.

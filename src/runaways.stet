@@ -13,7 +13,7 @@ pub fn Runaways.at_total(campaign: Campaign, total: Money) -> Runaways {
   claim result.goals_met == goals_met_by(campaign, total.value())
 
   goals_met = campaign.pledges.map(pledge => match pledge.goal {
-    some(goal) => goal.is_met_by(if goal.measure is :public { campaign.public } else { total })
+    some(goal) => goal.is_met_by(campaign.progress(goal.measure, total))
     none => true
   })
 
@@ -38,8 +38,8 @@ pub fn levels(campaign: Campaign) -> List<Money> {
 
   var totals = campaign.pledges
     .filter_map(pledge => pledge.goal)
-    .filter(goal => goal.measure is :total and not goal.is_met_by(campaign.public))
-    .map(goal => goal.least_to_meet())
+    .filter(goal => goal.measure is :total and not goal.is_met_by(campaign.public.cents))
+    .map(goal => Money { cents: goal.least_to_meet() })
   totals.sort_with((a, b) => a.is_below(b))
 
   highest = totals.last() else return [campaign.public]

@@ -1,16 +1,17 @@
 // Decides which pledges are in force, and so settles a campaign.
 part proofs/goals, proofs/ending
 
+import big { Nat }
 import ./campaign { Campaign }
 import ./money { Money }
 import ./outcome { Outcome }
-import ./promises { Plan, goals_met_by, is_goal_met, runs_away }
+import ./promises { Plan, goals_met_by, is_enough, is_goal_met, measured, runs_away }
 import ./runaways { Runaways, levels }
 
 pub data Settlement {
   outcome: Outcome,
-  // For each sponsor whose goal was met, the amount that met it before they gave anything.
-  unlocked_by: List<Money?>,
+  // For each sponsor whose goal was met, the cents or donors that met it before they gave anything.
+  unlocked_by: List<Nat?>,
   // The groups that are left unbilled because they would drive each other up forever.
   runaways: List<List<Size>>,
 }
@@ -41,8 +42,9 @@ pub fn settle(campaign: Campaign) -> Settlement {
   // That amount meets the goal, and none of it is the sponsor's own bill or money that's unbilled.
   claim every sponsor, pledge in campaign.pledges {
     if pledge.goal is some(goal) and result.unlocked_by[sponsor] is some(amount) {
-      is_goal_met(pledge, amount.value(), amount.value()) and match goal.measure {
-        :public => amount == campaign.public
+      is_enough(goal, amount.value()) and match goal.measure {
+        :public => amount == campaign.public.cents
+        :donors => amount == campaign.donor_count
         :total =>
           amount.value() + result.outcome.bills[sponsor].value() <= result.outcome.total.value()
       }
@@ -55,8 +57,8 @@ pub fn settle(campaign: Campaign) -> Settlement {
   claim every sponsor, bill in result.outcome.bills {
     bill.value() == 0
       or is_goal_met(
+        campaign,
         campaign.pledges[sponsor],
-        campaign.public.value(),
         result.outcome.total.value() - bill.value(),
       )
   }
@@ -133,7 +135,7 @@ fn settle_without(campaign: Campaign, runaways: [List<Size>], limit: Money?) -> 
     campaign.pledges[sponsor].goal is none and not is_runaway[sponsor]
   })
 
-  var unlocked_by: List<Money?> = List.filled(count, none)
+  var unlocked_by: List<Nat?> = List.filled(count, none)
   loop {
     invariant in_force.size == count and goals_were_met(campaign, in_force)
     invariant goals_were_met_in_turn(campaign, in_force)
@@ -164,13 +166,15 @@ fn settle_without(campaign: Campaign, runaways: [List<Size>], limit: Money?) -> 
           == (outcome.in_force[each]
             or (each < sponsor
               and not is_runaway[each]
-              and outcome.meets_goal_of(campaign.pledges[each])))
+              and outcome.meets_goal_of(campaign, campaign.pledges[each])))
       }
 
       if in_force[sponsor] or is_runaway[sponsor] { continue }
-      if pledge.goal is some(goal) and goal.is_met_by(outcome.progress(goal.measure)) {
+      goal = pledge.goal else continue
+      progress = campaign.progress(goal.measure, outcome.total)
+      if goal.is_met_by(progress) {
         in_force[sponsor] = true
-        unlocked_by[sponsor] = outcome.progress(goal.measure)
+        unlocked_by[sponsor] = progress
       }
     }
 
@@ -196,7 +200,7 @@ spec fn goals_were_met(campaign: Campaign, in_force: [Bool]) -> Bool {
         earlier.follows_from(campaign)
           and is_subset(earlier.in_force, in_force)
           and earlier.in_force.get(sponsor) == false
-          and earlier.meets_goal_of(pledge)
+          and earlier.meets_goal_of(campaign, pledge)
       }
     }
   }
@@ -204,16 +208,16 @@ spec fn goals_were_met(campaign: Campaign, in_force: [Bool]) -> Bool {
 
 // A pledge has a trigger just when it has a goal and is in force. The trigger is what the goal
 // measures in an outcome of some of the other pledges in force, and it meets that goal.
-spec fn triggers_are_true(campaign: Campaign, in_force: [Bool], triggers: [Money?]) -> Bool {
+spec fn triggers_are_true(campaign: Campaign, in_force: [Bool], triggers: [Nat?]) -> Bool {
   triggers.size == campaign.pledges.size and every sponsor, pledge in campaign.pledges {
     if pledge.goal is some(goal) and in_force.get(sponsor) == true {
       any earlier: Outcome {
         earlier.follows_from(campaign)
           and is_subset(earlier.in_force, in_force)
           and earlier.in_force.get(sponsor) == false
-          and earlier.meets_goal_of(pledge)
-          and triggers[sponsor]
-            == if goal.measure is :public { earlier.public } else { earlier.total }
+          and earlier.meets_goal_of(campaign, pledge)
+          and triggers[sponsor] is some(trigger)
+          and trigger.value() == measured(campaign, goal, earlier.total.value())
       }
     } else {
       triggers[sponsor] is none
@@ -234,11 +238,11 @@ spec fn came_in_without(campaign: Campaign, in_force: [Bool], sponsor: Int, grou
   pledge = campaign.pledges.get(sponsor) else return false
   public = campaign.public.value()
   in_force.get(sponsor) == true
-    and (is_goal_met(pledge, public, public) or any earlier: Outcome {
+    and (is_goal_met(campaign, pledge, public) or any earlier: Outcome {
       earlier.follows_from(campaign)
         and is_subset(earlier.in_force, in_force)
         and is_out_of_force(earlier.in_force, group)
-        and earlier.meets_goal_of(pledge)
+        and earlier.meets_goal_of(campaign, pledge)
     })
 }
 
@@ -266,7 +270,7 @@ spec fn Settlement.leaves_nobody_out(self, campaign: Campaign) -> Bool {
   every sponsor, pledge in campaign.pledges {
     @outcome.in_force.get(sponsor) == true
       or @is_runaway(sponsor)
-      or not @outcome.meets_goal_of(pledge)
+      or not @outcome.meets_goal_of(campaign, pledge)
   }
 }
 
@@ -287,7 +291,7 @@ pub spec fn Settlement.names_no_more_than(self, other: Settlement) -> Bool {
 spec fn honors_every_promise(plan: Plan, campaign: Campaign, runaways: [List<Size>]) -> Bool {
   public = campaign.public.value()
   plan.is_well_formed(campaign) and every sponsor, pledge in campaign.pledges {
-    if is_goal_met(pledge, public, public + plan.billed_cents())
+    if is_goal_met(campaign, pledge, public + plan.billed_cents())
         and not is_among(runaways, sponsor) {
       plan.gives_enough(campaign, sponsor)
     }

@@ -45,6 +45,7 @@ pub proof fn more_public_money_lowers_no_bill(
   high: Settlement,
 ) {
   require richer.pledges == poorer.pledges and richer.public.value() >= poorer.public.value()
+  require richer.donor_count.value() >= poorer.donor_count.value()
   require low.outcome.follows_from(poorer) and low.is_lowest(poorer)
   require high.outcome.follows_from(richer) and high.leaves_nobody_out(richer)
 
@@ -86,7 +87,9 @@ proof fn goals_stay_met(campaign: Campaign, earlier: Outcome, in_force: [Bool]) 
   require earlier.follows_from(campaign) and goals_were_met(campaign, earlier.in_force)
   require is_subset(earlier.in_force, in_force)
   require every sponsor, pledge in campaign.pledges {
-    if in_force[sponsor] and not earlier.in_force[sponsor] { earlier.meets_goal_of(pledge) }
+    if in_force[sponsor] and not earlier.in_force[sponsor] {
+      earlier.meets_goal_of(campaign, pledge)
+    }
   }
 
   claim goals_were_met(campaign, in_force)
@@ -96,7 +99,9 @@ proof fn goals_stay_met_in_turn(campaign: Campaign, earlier: Outcome, in_force: 
   require earlier.follows_from(campaign) and goals_were_met_in_turn(campaign, earlier.in_force)
   require is_subset(earlier.in_force, in_force)
   require every sponsor, pledge in campaign.pledges {
-    if in_force[sponsor] and not earlier.in_force[sponsor] { earlier.meets_goal_of(pledge) }
+    if in_force[sponsor] and not earlier.in_force[sponsor] {
+      earlier.meets_goal_of(campaign, pledge)
+    }
   }
 
   claim goals_were_met_in_turn(campaign, in_force)
@@ -114,7 +119,7 @@ proof fn triggered_pledges_bind_every_plan(
   require in_force.size == campaign.pledges.size
   require every sponsor, pledge in campaign.pledges {
     if in_force[sponsor] and not outcome.in_force[sponsor] {
-      outcome.meets_goal_of(pledge) and not is_among(runaways, sponsor)
+      outcome.meets_goal_of(campaign, pledge) and not is_among(runaways, sponsor)
     }
   }
 
