@@ -1,0 +1,93 @@
+// How much of the public's money a match covers, given its terms.
+import time { Date }
+import ./giving { Donor, Giving }
+import ./money { Money }
+
+// The terms that narrow a match of the public: its dates, its limit per donor, or both.
+pub data Scope { dates: Dates?, limit: Money? }
+
+// Both end days count.
+pub data Dates { first: Date, last: Date }
+
+// What a match covers of the public's gifts, and what it leaves out for each reason.
+pub data Coverage {
+  covered: Money = Money.zero(),
+  unlisted: Money = Money.zero(),
+  outside_dates: Money = Money.zero(),
+  over_limit: Money = Money.zero(),
+}
+
+pub spec fn Coverage.cents(self) -> Int {
+  @covered.value() + @unlisted.value() + @outside_dates.value() + @over_limit.value()
+}
+
+spec fn Scope.is_outside(self, date: Date) -> Bool {
+  @dates is some(dates) and (date < dates.first or dates.last < date)
+}
+
+spec fn Scope.cents_within(self, donor: Donor) -> Int {
+  donor.gifts.sum(gift => if @is_outside(gift.date) { 0 } else { gift.amount.value() })
+}
+
+spec fn Scope.cents_covered(self, donor: Donor) -> Int {
+  if @limit is some(limit) {
+    min(@cents_within(donor), limit.value())
+  } else {
+    @cents_within(donor)
+  }
+}
+
+// Each donor's gifts within the dates, added up, as far as the limit. No `public:` line counts.
+pub spec fn Scope.cents_covered_of(self, giving: Giving) -> Int {
+  giving.donors.sum(donor => @cents_covered(donor))
+}
+
+pub fn Scope.coverage(self, giving: Giving) -> Coverage {
+  claim result.covered.value() == @cents_covered_of(giving)
+  claim result.unlisted == giving.unlisted
+  claim result.outside_dates.value()
+    == giving.donors.sum(donor => donor.cents() - @cents_within(donor))
+
+  // What it covers and what it leaves out sum to the public's gifts.
+  claim result.cents() == giving.cents()
+
+  var sum = Coverage { unlisted: giving.unlisted }
+  for donor in giving.donors {
+    part = @donor_coverage(donor)
+    sum.covered = sum.covered.add(part.covered)
+    sum.outside_dates = sum.outside_dates.add(part.outside_dates)
+    sum.over_limit = sum.over_limit.add(part.over_limit)
+  }
+
+  sum
+}
+
+fn Scope.donor_coverage(self, donor: Donor) -> Coverage {
+  claim result.covered.value() == @cents_covered(donor)
+  claim result.outside_dates.value() == donor.cents() - @cents_within(donor)
+  claim result.unlisted.value() == 0 and result.cents() == donor.cents()
+
+  // It covers no gift outside its dates, and no more of a donor's money than its limit.
+  claim result.covered.value() <= @cents_within(donor)
+  claim if @limit is some(limit) { result.covered.value() <= limit.value() }
+
+  var within = Money.zero(), outside_dates = Money.zero()
+  for gift in donor.gifts {
+    if @includes(gift.date) {
+      within = within.add(gift.amount)
+    } else {
+      outside_dates = outside_dates.add(gift.amount)
+    }
+  }
+
+  if @limit is some(limit) and limit.is_below(within) {
+    Coverage { covered: limit, outside_dates, over_limit: within.distance(limit) }
+  } else {
+    Coverage { covered: within, outside_dates }
+  }
+}
+
+fn Scope.includes(self, date: Date) -> Bool {
+  dates = @dates else return true
+  dates.first <= date <= dates.last
+}
