@@ -3,7 +3,7 @@ part proofs/lowest
 
 import ./campaign { Campaign, Sources }
 import ./gifts { Gifts }
-import ./promises { Plan, matches_public }
+import ./promises { Plan, covered_cents, matches_public }
 import ./proofs/scaling {
   Scaling, excesses_add_up, most_shrunk, none_shrinks_more, share_has_excess,
 }
@@ -11,9 +11,7 @@ import ./proofs/scaling {
 // `givers` is the order in which money is said to reach the sponsors.
 pub fn approves(campaign: Campaign, in_force: [Bool], gifts: Gifts, givers: [Size]) -> Bool {
   claim if result {
-    gifts.public == campaign.public
-      and gifts.plan().is_consistent(campaign, in_force)
-      and gifts.plan().is_lowest(campaign, in_force)
+    gifts.plan().is_consistent(campaign, in_force) and gifts.plan().is_lowest(campaign, in_force)
   }
 
   var ranks = List.filled(campaign.pledges.size, Size(0))
@@ -33,7 +31,7 @@ spec fn is_fed(campaign: Campaign, plan: Plan, ranks: [Size], sponsor: Int) -> B
   pledge = campaign.pledges.get(sponsor) else return false
   :matching(terms) = pledge.gift else return true
   plan.gift(sponsor) == 0
-    or (matches_public(terms.sources) and campaign.public.value() > 0)
+    or (matches_public(terms.sources) and covered_cents(campaign, sponsor) > 0)
     or any source in plan.matched_sponsors(sponsor, terms.sources) {
       plan.gift(source) > 0 and rank_of(ranks, source) < rank_of(ranks, sponsor)
     }
@@ -46,7 +44,9 @@ fn has_earlier_source(campaign: Campaign, gifts: Gifts, ranks: [Size], sponsor: 
 
   :matching(terms) = campaign.pledges[sponsor].gift else return true
   if gifts.by_sponsor[sponsor].is_zero() { return true }
-  if terms.sources is :others | :named(true, _) and not campaign.public.is_zero() { return true }
+  if terms.sources is :others | :named(true, _) and not campaign.covered(sponsor).is_zero() {
+    return true
+  }
 
   candidates: List<Size> = match terms.sources {
     :others => List.filled_by(ranks.size, other => other)
@@ -64,13 +64,10 @@ fn has_earlier_source(campaign: Campaign, gifts: Gifts, ranks: [Size], sponsor: 
 }
 
 fn is_consistent(campaign: Campaign, in_force: [Bool], gifts: Gifts) -> Bool {
-  claim result
-    == (gifts.public == campaign.public and gifts.plan().is_consistent(campaign, in_force))
+  claim result == gifts.plan().is_consistent(campaign, in_force)
 
   count = campaign.pledges.size
-  if gifts.public != campaign.public or gifts.by_sponsor.size != count or in_force.size != count {
-    return false
-  }
+  if gifts.by_sponsor.size != count or in_force.size != count { return false }
 
   for sponsor, gift in gifts.by_sponsor {
     is_right = if in_force[sponsor] {
@@ -86,7 +83,6 @@ fn is_consistent(campaign: Campaign, in_force: [Bool], gifts: Gifts) -> Bool {
 }
 
 fn is_as_promised(campaign: Campaign, gifts: Gifts, sponsor: Size) -> Bool {
-  proved require gifts.public == campaign.public
   proved require sponsor < campaign.pledges.size and sponsor < gifts.by_sponsor.size
 
   claim result
@@ -107,7 +103,8 @@ fn is_as_promised(campaign: Campaign, gifts: Gifts, sponsor: Size) -> Bool {
     :lump(_) => -1
     :matching(terms) => {
       rate = terms.rate.value
-      gift.mul(rate.denominator).compare(gifts.matched(sponsor, terms.sources).mul(rate.numerator))
+      matched = gifts.matched(campaign.covered(sponsor), sponsor, terms.sources)
+      gift.mul(rate.denominator).compare(matched.mul(rate.numerator))
     }
   }
 

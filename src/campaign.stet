@@ -1,6 +1,7 @@
 // What the public gave, and what each sponsor promised. Throughout the program, a sponsor is known
 // by the position of their pledge in the campaign.
 import big { Nat }
+import ./coverage { Coverage, Scope }
 import ./giving { Giving }
 import ./money { Money }
 import ./ratio { Ratio }
@@ -11,15 +12,21 @@ pub type Campaign {
   pub readonly pledges: List<Pledge>,
   pub readonly public: Money,
   pub readonly donor_count: Nat,
+  // For each sponsor, what their terms leave of the public's gifts. With no terms, that's all.
+  pub readonly coverages: List<Coverage>,
 }
   claim @public.value() == @giving.cents()
   claim @donor_count.value() == @giving.paying_donors()
+  claim @coverages.size == @pledges.size
+  claim every sponsor, coverage in @coverages {
+    is_coverage_of(coverage, @pledges[sponsor], @giving)
+  }
 
 pub data Pledge { sponsor: Text, gift: Gift, goal: Goal? }
 
 pub type Gift = lump(Money) | matching(Match)
 
-pub data Match { rate: Rate, sources: Sources, cap: Money? }
+pub data Match { rate: Rate, sources: Sources, scope: Scope? = none, cap: Money? }
 
 // `text` is the rate as the sponsor wrote it, such as 50% or 1/3.
 pub data Rate { value: Ratio, text: Text }
@@ -40,8 +47,25 @@ pub fn Campaign.new(take giving: Giving, take pledges: List<Pledge>) -> Campaign
 
   public = giving.total()
   donor_count = Nat.from_u64(u64(giving.donor_count()))
-  Campaign { giving, pledges, public, donor_count }
+  coverages = pledges.map(pledge => match pledge.scope() {
+    some(scope) => scope.coverage(giving)
+    none => Coverage { covered: public }
+  })
+
+  Campaign { giving, pledges, public, donor_count, coverages }
 }
+
+// It covers just what the pledge's terms allow, and leaves out the rest of the public's gifts.
+spec fn is_coverage_of(coverage: Coverage, pledge: Pledge, giving: Giving) -> Bool {
+  coverage.cents() == giving.cents()
+    and coverage.covered.value() == match pledge.scope() {
+      some(scope) => scope.cents_covered_of(giving)
+      none => giving.cents()
+    }
+}
+
+// The public's money that this sponsor matches, if the public is among their sources.
+pub fn Campaign.covered(self, sponsor: Size) -> Money { @coverages[sponsor].covered }
 
 // What counts toward a goal, once this total has been raised.
 pub fn Campaign.progress(self, measure: Measure, total: Money) -> Nat {
@@ -64,6 +88,11 @@ pub fn Goal.least_to_meet(self) -> Nat {
     :reaches => @target
     :passes => @target.add(Nat.from_u64(1))
   }
+}
+
+pub fn Pledge.scope(self) -> Scope? {
+  :matching(terms) = @gift else return none
+  terms.scope
 }
 
 // The most that the sponsor can be asked for. A lump sum is its own cap.

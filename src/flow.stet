@@ -3,7 +3,7 @@ import graph { Graph }
 import ./campaign { Campaign, Pledge }
 
 // An edge leads from a gift to a pledge that matches it. The first nodes are the sponsors. Then
-// come the public, and a pool of all gifts, so that a match of `others` needs just one edge.
+// come the public, and a pool of the sponsors' gifts, so that a match of `others` needs few edges.
 pub type Flow {
   graph: Graph,
   // The sponsors who give anything at all. Each match comes after a gift that it matches.
@@ -14,8 +14,7 @@ pub type Flow {
 pub fn Flow.new(campaign: Campaign, in_force: [Bool]) -> Flow {
   public = campaign.pledges.size
   pool = public + 1
-  var edges: List<(Int, Int)> = [(public, pool)], starts = List<Int>()
-  if not campaign.public.is_zero() { starts.push(public) }
+  var edges = List<(Int, Int)>(), starts: List<Int> = [public]
 
   for sponsor, pledge in campaign.pledges {
     if not in_force[sponsor] or promises_nothing(pledge) { continue }
@@ -25,12 +24,14 @@ pub fn Flow.new(campaign: Campaign, in_force: [Bool]) -> Flow {
       continue
     }
 
+    // Money that a match leaves out doesn't reach it.
+    if terms.sources is :others | :named(true, _) and not campaign.covered(sponsor).is_zero() {
+      edges.push((public, sponsor))
+    }
+
     match terms.sources {
       :others => edges.push((pool, sponsor))
-      :named(has_public, sponsors) => {
-        if has_public { edges.push((public, sponsor)) }
-        for source in sponsors { edges.push((source, sponsor)) }
-      }
+      :named(_, sponsors) => for source in sponsors { edges.push((source, sponsor)) }
     }
   }
 

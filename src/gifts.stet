@@ -1,4 +1,4 @@
-// What everyone gives, before it's rounded to cents.
+// What each sponsor gives, before it's rounded to cents.
 import big { Nat }
 import ./campaign { Sources }
 import ./money { Money }
@@ -6,20 +6,15 @@ import ./promises { Plan, others_give_the_rest }
 import ./ratio { Ratio, quotient }
 
 // Sponsors' gifts are counted in parts of a cent, small enough that each is a whole number of them.
-pub type Gifts {
-  pub readonly public: Money,
-  pub readonly parts_per_cent: Nat,
-  pub readonly by_sponsor: List<Nat>,
-  total: Nat,
-} where not parts_per_cent.is_zero()
-  claim @total.value()
-    == @public.value() * @parts_per_cent.value() + @by_sponsor.sum(gift => gift.value())
+pub type Gifts { pub readonly parts_per_cent: Nat, pub readonly by_sponsor: List<Nat>, total: Nat }
+  where not parts_per_cent.is_zero()
+  claim @total.value() == @by_sponsor.sum(gift => gift.value())
 
 pub spec fn Gifts.plan(self) -> Plan {
   Plan { parts_per_cent: @parts_per_cent.value(), gifts: @by_sponsor.map(gift => gift.value()) }
 }
 
-pub fn Gifts.new(public: Money, cents_by_sponsor: [Ratio]) -> Gifts {
+pub fn Gifts.new(cents_by_sponsor: [Ratio]) -> Gifts {
   var parts_per_cent = Nat.from_u64(1)
   for cents in cents_by_sponsor {
     missing_factor = quotient(cents.denominator, parts_per_cent.gcd(cents.denominator))
@@ -28,23 +23,25 @@ pub fn Gifts.new(public: Money, cents_by_sponsor: [Ratio]) -> Gifts {
 
   by_sponsor =
     cents_by_sponsor.map(cents => cents.numerator.mul(quotient(parts_per_cent, cents.denominator)))
-  var total = public.cents.mul(parts_per_cent)
+  var total = Nat.zero()
   for gift in by_sponsor { total = total.add(gift) }
-  Gifts { public, parts_per_cent, by_sponsor, total }
+  Gifts { parts_per_cent, by_sponsor, total }
 }
 
-// The sum of the gifts that this sponsor matches, in parts of a cent.
-pub fn Gifts.matched(self, sponsor: Size, sources: Sources) -> Nat {
-  claim result.value() == @plan().matched(@public.value(), sponsor, sources)
+// The sum of the gifts that this sponsor matches, in parts of a cent. `public` is as much of the
+// public's money as their terms cover.
+pub fn Gifts.matched(self, public: Money, sponsor: Size, sources: Sources) -> Nat {
+  claim result.value() == @plan().matched(public.value(), sponsor, sources)
 
   match sources {
     :others => {
       own = @by_sponsor[sponsor]
       proof others_give_the_rest(@plan(), sponsor)
-      @total.checked_sub(own) else panic("a gift is part of the total")
+      from_sponsors = @total.checked_sub(own) else panic("a gift is part of the total")
+      from_sponsors.add(public.cents.mul(@parts_per_cent))
     }
     :named(has_public, sponsors) => {
-      var sum = if has_public { @public.cents.mul(@parts_per_cent) } else { Nat.zero() }
+      var sum = if has_public { public.cents.mul(@parts_per_cent) } else { Nat.zero() }
       spec from_public = sum.value()
       for index, source in sponsors {
         invariant sum.value() == from_public + sponsors[..index].sum(each => @plan().gift(each))

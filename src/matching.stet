@@ -52,7 +52,7 @@ pub fn lowest_gifts(campaign: Campaign, flow: Flow) -> Gifts {
 
     for index, sponsor in matchers { cents[sponsor] = shares[index] }
 
-    gifts = Gifts(campaign.public, cents)
+    gifts = Gifts(cents)
     short = flow.givers.filter(sponsor => {
       not below_cap.has(sponsor) and falls_short(campaign, gifts, sponsor)
     })
@@ -66,7 +66,7 @@ pub fn lowest_gifts(campaign: Campaign, flow: Flow) -> Gifts {
 fn falls_short(campaign: Campaign, gifts: Gifts, sponsor: Size) -> Bool {
   :matching(terms) = campaign.pledges[sponsor].gift else return false
   rate = terms.rate.value
-  share = gifts.matched(sponsor, terms.sources).mul(rate.numerator)
+  share = gifts.matched(campaign.covered(sponsor), sponsor, terms.sources).mul(rate.numerator)
   share.compare(gifts.by_sponsor[sponsor].mul(rate.denominator)) < 0
 }
 
@@ -75,39 +75,44 @@ fn falls_short(campaign: Campaign, gifts: Gifts, sponsor: Size) -> Bool {
 fn solve_for(campaign: Campaign, matchers: [Size], givers: [Size], cents: [Ratio]) -> List<Ratio> {
   var unknowns = Map<Size, Size>()
   for unknown, sponsor in matchers { unknowns[sponsor] = unknown }
-  problem = Problem { public: Ratio.whole(campaign.public.cents), cents, unknowns }
+  problem = Problem { cents, unknowns }
 
   var equations = List<Equation>()
   for sponsor in matchers {
     :matching(terms) = campaign.pledges[sponsor].gift else panic("a lump sum stays at its cap")
-    equations.push(problem.match_equation(terms))
+    equations.push(problem.match_equation(terms, Ratio.whole(campaign.covered(sponsor).cents)))
   }
 
-  equations.push(problem.sum_equation(Ratio.one(), true, givers))
+  equations.push(problem.sum_equation(Ratio.one(), Ratio.zero(), givers))
   values = linear.solve(equations)
   values[..matchers.size]
 }
 
 // `unknowns` numbers the sponsors who are being solved for, and `cents` has everyone else's gifts.
-// One more unknown comes last, which is the total of all gifts.
-type Problem { public: Ratio, cents: [Ratio], unknowns: Map<Size, Size> }
+// One more unknown comes last, which is the total of the sponsors' gifts.
+type Problem { cents: [Ratio], unknowns: Map<Size, Size> }
 
-fn Problem.match_equation(self, terms: Match) -> Equation {
+// `covered` is as much of the public's money as the terms cover.
+fn Problem.match_equation(self, terms: Match, covered: Ratio) -> Equation {
   rate = terms.rate.value
   match terms.sources {
-    :named(has_public, sponsors) => @sum_equation(rate, has_public, sponsors)
+    :named(has_public, sponsors) =>
+      @sum_equation(rate, if has_public { covered } else { Ratio.zero() }, sponsors)
     :others => {
-      // Half of what the others give is a third of the total. Put that way, the equation has one
-      // factor however many sponsors there are.
+      // Half of what the others give is a third of that and the match together. Put that way, the
+      // equation has one factor however many sponsors there are.
       share_of_total = Ratio(rate.numerator, rate.denominator.add(rate.numerator))
-      Equation { constant: Ratio.zero(), factors: Map.of_pairs([(@unknowns.size, share_of_total)]) }
+      Equation {
+        constant: share_of_total.mul(covered),
+        factors: Map.of_pairs([(@unknowns.size, share_of_total)]),
+      }
     }
   }
 }
 
-// The equation for `rate` times the sum of these gifts.
-fn Problem.sum_equation(self, rate: Ratio, has_public: Bool, sponsors: [Size]) -> Equation {
-  var known = if has_public { @public } else { Ratio.zero() }, factors = Map<Int, Ratio>()
+// The equation for `rate` times the sum of `public` and these sponsors' gifts.
+fn Problem.sum_equation(self, rate: Ratio, public: Ratio, sponsors: [Size]) -> Equation {
+  var known = public, factors = Map<Int, Ratio>()
   for sponsor in sponsors {
     if @unknowns.get(sponsor) is some(unknown) {
       factors[unknown] = rate

@@ -39,10 +39,10 @@ pub fn Outcome.new(campaign: Campaign, in_force: [Bool]) -> Outcome {
     panic("the solver's gifts are wrong")
   }
 
-  Outcome.of_gifts(in_force, gifts)
+  Outcome.of_gifts(in_force, campaign.public, gifts)
 }
 
-fn Outcome.of_gifts(in_force: [Bool], take gifts: Gifts) -> Outcome {
+fn Outcome.of_gifts(in_force: [Bool], public: Money, take gifts: Gifts) -> Outcome {
   var bills = List<Money>(), sponsors_total = Money.zero()
   for sponsor in 0..gifts.by_sponsor.size {
     bill = gifts.rounded_down(sponsor)
@@ -50,7 +50,6 @@ fn Outcome.of_gifts(in_force: [Bool], take gifts: Gifts) -> Outcome {
     bills.push(bill)
   }
 
-  public = gifts.public
   total = public.add(sponsors_total)
   Outcome { in_force, gifts, bills, public, sponsors_total, total }
 }

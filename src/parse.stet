@@ -2,8 +2,10 @@
 import big { Nat }
 import printf
 import scan { ParseError, Scanner }
+import time { Date }
 import unicode
 import ./campaign { Campaign, Comparison, Gift, Goal, Match, Measure, Pledge, Rate, Sources }
+import ./coverage { Dates, Scope }
 import ./donor_list { read_donors }
 import ./giving { Giving }
 import ./money { Money, is_well_grouped }
@@ -12,6 +14,7 @@ import ./ratio { Ratio }
 
 const letters = ascii_set_where(c => c.is_letter())
 const amount_characters = ascii_set("0123456789,.")
+const date_characters = ascii_set("0123456789-")
 const rate_characters = ascii_set("0123456789./%")
 const word_ends = ascii_set(" \t+,")
 
@@ -104,7 +107,9 @@ fn read_pledge(edit line: Scanner, sponsor: Str, roster: Roster) -> Pledge {
   Pledge { sponsor: printf.replace_control_chars(sponsor), gift, goal }
 }
 
-fn needs_list(pledge: Pledge) -> Bool { pledge.goal?.measure == :donors }
+fn needs_list(pledge: Pledge) -> Bool {
+  pledge.scope() is not none or pledge.goal?.measure == :donors
+}
 
 fn read_goal(edit line: Scanner) -> Goal {
   measure_start = token_start(edit line)
@@ -127,9 +132,55 @@ fn read_gift(edit line: Scanner, sponsor: Str, roster: Roster) -> Gift {
   rate = read_rate(edit line)
   if not eat_phrase(edit line, "of") { fail line.error("expected 'of', as in '50% of others'") }
   sources = read_sources(edit line, sponsor, roster)
+  scope_start = token_start(edit line)
+  scope = read_scope(edit line)
+  if scope is not none and sources is :named(false, _) {
+    fail line.error_at(
+      scope_start,
+      "only a match of the public can have dates or a limit per donor",
+    )
+  }
+
   _ = line.eat_token(",")
   cap: Money? = if eat_phrase(edit line, "up to") { read_amount(edit line) } else { none }
-  :matching(Match { rate, sources, cap })
+  :matching(Match { rate, sources, scope, cap })
+}
+
+// Returns none if no term comes next.
+fn read_scope(edit line: Scanner) -> Scope? {
+  dates: Dates? = if eat_term(edit line, "dated") { read_dates(edit line) } else { none }
+  limit: Money? = if eat_term(edit line, "first") { read_limit(edit line) } else { none }
+  if dates is none and limit is none { return none }
+  Scope { dates, limit }
+}
+
+// Consumes a comma and the word, if both come next.
+fn eat_term(edit line: Scanner, word: Str) -> Bool {
+  var ahead = line
+  if not ahead.eat_token(",") or not eat_phrase(edit ahead, word) { return false }
+  line = ahead
+  true
+}
+
+fn read_dates(edit line: Scanner) -> Dates {
+  start = token_start(edit line)
+  first = read_date(edit line)
+  if not eat_phrase(edit line, "to") { fail line.error("expected 'to', and the last day") }
+  last = read_date(edit line)
+  if last < first { fail line.error_at(start, "the dates end before they start") }
+  Dates { first, last }
+}
+
+fn read_date(edit line: Scanner) -> Date {
+  start = token_start(edit line)
+  Date.read(line.eat_while(date_characters))
+    else fail line.error_at(start, "expected a real date, such as 2026-12-01")
+}
+
+fn read_limit(edit line: Scanner) -> Money {
+  limit = read_amount(edit line)
+  if not eat_phrase(edit line, "per donor") { fail line.error("expected 'per donor'") }
+  limit
 }
 
 fn read_sources(edit line: Scanner, sponsor: Str, roster: Roster) -> Sources {

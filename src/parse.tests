@@ -1,5 +1,5 @@
 import random
-import ./helpers { cents, fraction }
+import ./helpers { cents, day, fraction }
 import ./worlds { for_each_world, random_world }
 
 fn first_match(text: Str) -> Match {
@@ -180,4 +180,44 @@ test "donors reach a whole number of 1 or more" {
     == "1:29: expected a whole number of 1 or more, such as 200"
   expect complaint("A: give 5 once donors {each("reaches", "pass")} 9", no_gifts)
     == "1:23: expected 'reach'"
+}
+
+test "a match may have dates, a limit per donor or both, if there's a list" {
+  dates = Dates { first: day(0), last: day(3) }
+  (terms, scope) = each(
+    (", dated 2026-12-29 to 2027-01-01", Scope { dates, limit: none }),
+    (",first 1,000 per donor", Scope { dates: none, limit: cents(100_000) }),
+    (" , dated 2026-12-29 to 2027-01-01, first 0 per donor", Scope { dates, limit: cents(0) }),
+  )
+  rest = each("", " up to 5", ", up to 5", " once total reaches 5", ", once total reaches 5")
+  text = "A: match 5% of {each("others", "public", "public + First")}{terms}{rest}\nFirst: give 1"
+  expect read_campaign(text, no_gifts).pledges[0].scope() == scope
+  expect complaint(text) == "1:1: this pledge needs a list of gifts, from --gifts"
+}
+
+test "a mistyped or misplaced term is never taken for no term" {
+  start = "A: match 5% of others"
+  one_day = "dated 2026-12-01 to 2026-12-01"
+  expect complaint("{start}, {one_day}", no_gifts) == "accepted"
+  expect complaint("{start}, dated 2026-12-02 to 2026-12-01", no_gifts)
+    == "1:30: the dates end before they start"
+  expect complaint("{start}, dated 2026-12-01 to 2027-02-29", no_gifts)
+    == "1:44: expected a real date, such as 2026-12-01"
+  expect complaint("{start}, dated 2026-12-01", no_gifts) == "1:40: expected 'to', and the last day"
+  expect complaint("{start}, first 250", no_gifts) == "1:33: expected 'per donor'"
+  expect complaint("{start} first 9 per donor", no_gifts).contains("no sponsor is named")
+
+  misplaced = each(
+    "{start}, {one_day} first 9 per donor",
+    "{start}, first 9 per donor, {one_day}",
+    "{start}, {one_day}, {one_day}",
+    "{start} up to 5, first 9 per donor",
+    "A: give 5, {one_day}",
+  )
+  expect complaint(misplaced, no_gifts).contains("expected the end of the line")
+}
+
+test "only a match of the public can have terms" {
+  expect complaint("B: give 1\nA: match 5% of B, first 9 per donor", no_gifts)
+    == "2:17: only a match of the public can have dates or a limit per donor"
 }

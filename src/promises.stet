@@ -23,7 +23,13 @@ pub spec fn Plan.matched_sponsors(self, sponsor: Int, sources: Sources) -> [Int]
   }
 }
 
-// The sum of the gifts that this sponsor matches.
+// The public's cents that are within this sponsor's terms.
+pub spec fn covered_cents(campaign: Campaign, sponsor: Int) -> Int {
+  coverage = campaign.coverages.get(sponsor) else return 0
+  coverage.covered.value()
+}
+
+// The sum of the gifts that this sponsor matches, if they cover `public_cents` of the public's.
 pub spec fn Plan.matched(self, public_cents: Int, sponsor: Int, sources: Sources) -> Int {
   from_public = if matches_public(sources) { public_cents * @parts_per_cent } else { 0 }
   from_public + @matched_sponsors(sponsor, sources).sum(source => @gift(source))
@@ -34,7 +40,7 @@ pub spec fn Plan.gives_enough(self, campaign: Campaign, sponsor: Int) -> Bool {
   pledge = campaign.pledges.get(sponsor) else return false
   if pledge.cap() is some(cap) and @gift(sponsor) >= cap.value() * @parts_per_cent { return true }
   :matching(terms) = pledge.gift else return false
-  matched = @matched(campaign.public.value(), sponsor, terms.sources)
+  matched = @matched(covered_cents(campaign, sponsor), sponsor, terms.sources)
   rate = terms.rate.value
   @gift(sponsor) * rate.denominator.value() >= matched * rate.numerator.value()
 }
@@ -44,7 +50,7 @@ pub spec fn Plan.gives_no_extra(self, campaign: Campaign, sponsor: Int) -> Bool 
   pledge = campaign.pledges.get(sponsor) else return false
   if pledge.cap() is some(cap) and @gift(sponsor) > cap.value() * @parts_per_cent { return false }
   :matching(terms) = pledge.gift else return true
-  matched = @matched(campaign.public.value(), sponsor, terms.sources)
+  matched = @matched(covered_cents(campaign, sponsor), sponsor, terms.sources)
   rate = terms.rate.value
   @gift(sponsor) * rate.denominator.value() <= matched * rate.numerator.value()
 }

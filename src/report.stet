@@ -128,6 +128,8 @@ fn promise(campaign: Campaign, pledge: Pledge) -> Text {
     :lump(amount) => clauses.push("a lump sum of {amount}")
     :matching(terms) => {
       clauses.push("{terms.rate.text} of gifts from {whose_gifts(campaign, terms.sources)}")
+      if terms.scope?.dates is some(dates) { clauses.push("dated {dates.first} to {dates.last}") }
+      if terms.scope?.limit is some(limit) { clauses.push("first {limit} per donor") }
       clauses.push(if terms.cap is some(cap) { "up to {cap}" } else { "with no cap" })
     }
   }
@@ -190,18 +192,25 @@ fn goal_line(campaign: Campaign, settlement: Settlement, sponsor: Size) -> Text 
 // The lines that show how a match was worked out. A lump sum has none.
 fn working(campaign: Campaign, gifts: Gifts, sponsor: Size) -> Text {
   :matching(terms) = campaign.pledges[sponsor].gift else return ""
-  matched = gifts.in_cents(gifts.matched(sponsor, terms.sources))
-  "  It matches {join_with_and(matched_gifts(campaign, gifts, terms.sources, matched))}.\n"
+  covered = campaign.covered(sponsor)
+  matched = gifts.in_cents(gifts.matched(covered, sponsor, terms.sources))
+  "  It matches {join_with_and(matched_gifts(campaign, gifts, terms.sources, covered, matched))}.\n"
     + "  {arithmetic(terms, matched)}\n"
 }
 
 // Breaks the `matched` cents down by who gave them.
-fn matched_gifts(campaign: Campaign, gifts: Gifts, sources: Sources, matched: Ratio) -> List<Text> {
-  from_public = "{campaign.public} from the public"
+fn matched_gifts(
+  campaign: Campaign,
+  gifts: Gifts,
+  sources: Sources,
+  covered: Money,
+  matched: Ratio,
+) -> List<Text> {
+  from_public = "{covered} from the public"
   match sources {
     :others => {
-      from_sponsors = matched.checked_sub(Ratio.whole(campaign.public.cents))
-        else panic("the public is among the others")
+      from_sponsors =
+        matched.checked_sub(Ratio.whole(covered.cents)) else panic("the public is among the others")
       [from_public, "{exact_text(from_sponsors)} from other sponsors"]
     }
     :named(has_public, sponsors) => {

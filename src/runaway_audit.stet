@@ -7,8 +7,8 @@ import ./gifts { Gifts }
 import ./matching { Runaway }
 import ./money { Money }
 import ./promises {
-  Plan, cannot_be_kept, drives, is_circle, is_driven_by_the_rest, is_uncapped_match, matches_public,
-  runs_away, splits, source_is_matched,
+  Plan, cannot_be_kept, covered_cents, drives, is_circle, is_driven_by_the_rest, is_uncapped_match,
+  matches_public, runs_away, splits, source_is_matched,
 }
 import ./proofs/scaling {
   Scaling, excesses_add_up, most_shrunk, none_shrinks_more, share_has_excess,
@@ -33,7 +33,7 @@ pub fn approves(campaign: Campaign, in_force: [Bool], runaways: [Runaway], giver
 
     var cents = List.filled(campaign.pledges.size, Ratio.zero())
     for index, member in members { cents[member] = runaway.rises[index] }
-    rises = Gifts(Money.zero(), cents)
+    rises = Gifts(cents)
     if not check_feeds_itself(campaign, members, rises) { return false }
     proof fed_rise_never_ends(campaign, in_force, givers, members, rises.plan())
   }
@@ -47,7 +47,7 @@ spec fn money_reaches(campaign: Campaign, in_force: [Bool], givers: [Size]) -> B
     giver < in_force.size
       and in_force[giver]
       and not is_capped_at_zero(campaign.pledges[giver])
-      and (starts_money(campaign, campaign.pledges[giver])
+      and (starts_money(campaign.pledges[giver], campaign.covered(giver))
         or any source in givers[..at] { drives(campaign, source, giver) })
   }
 }
@@ -62,7 +62,8 @@ fn check_money_reaches(campaign: Campaign, in_force: [Bool], givers: [Size]) -> 
 
     pledge = campaign.pledges[giver]
     if not in_force[giver] or is_capped_at_zero(pledge) { return false }
-    if not starts_money(campaign, pledge) and not is_driven_by_any(campaign, giver, earlier) {
+    if not starts_money(pledge, campaign.covered(giver))
+        and not is_driven_by_any(campaign, giver, earlier) {
       return false
     }
 
@@ -75,10 +76,10 @@ fn check_money_reaches(campaign: Campaign, in_force: [Bool], givers: [Size]) -> 
 fn is_capped_at_zero(pledge: Pledge) -> Bool { pledge.cap() is some(cap) and cap.is_zero() }
 
 // Whether the pledge calls for money even if no other sponsor gives any, its cap aside.
-fn starts_money(campaign: Campaign, pledge: Pledge) -> Bool {
+fn starts_money(pledge: Pledge, covered: Money) -> Bool {
   :matching(terms) = pledge.gift else return true
   terms.sources is :others | :named(true, _)
-    and not campaign.public.is_zero()
+    and not covered.is_zero()
     and not terms.rate.value.is_zero()
 }
 
@@ -180,7 +181,7 @@ spec fn feeds_itself(campaign: Campaign, members: [Size], rises: Plan) -> Bool {
 }
 
 fn check_feeds_itself(campaign: Campaign, members: [Size], rises: Gifts) -> Bool {
-  proved require rises.public.value() == 0 and rises.by_sponsor.size == campaign.pledges.size
+  proved require rises.by_sponsor.size == campaign.pledges.size
 
   claim if result { feeds_itself(campaign, members, rises.plan()) }
 
@@ -191,7 +192,7 @@ fn check_feeds_itself(campaign: Campaign, members: [Size], rises: Gifts) -> Bool
     if not group.has(sponsor) or terms.cap is not none { return false }
 
     rate = terms.rate.value
-    called_for = rises.matched(sponsor, terms.sources).mul(rate.numerator)
+    called_for = rises.matched(Money.zero(), sponsor, terms.sources).mul(rate.numerator)
     if called_for.compare(rise.mul(rate.denominator)) < 0 { return false }
   }
 

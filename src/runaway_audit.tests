@@ -63,3 +63,13 @@ test "a third sponsor is approved as part of a runaway only if they both drive i
 
   expect is_approved == (drives_it and follows_it)
 }
+
+test "a pair isn't approved if its terms leave out all the money" {
+  limit = each(0, 1)
+  campaign = read_campaign(
+    "public: 1\nA: match 100% of others, first {limit} per donor\nB: match 100% of A",
+    "date,donor,amount\n2026-12-01,Ann,5".bytes,
+  )
+  runaway = Runaway { circle: pair, rises: [fraction(1), fraction(1)] }
+  expect approves(campaign, [true, true], [runaway], [0, 1]) == (limit > 0)
+}

@@ -5,7 +5,7 @@ import big { Nat }
 import ./campaign { Campaign }
 import ./money { Money }
 import ./outcome { Outcome }
-import ./promises { Plan, goals_met_by, is_enough, is_goal_met, measured, runs_away }
+import ./promises { Plan, covered_cents, goals_met_by, is_enough, is_goal_met, measured, runs_away }
 import ./runaways { Runaways, levels }
 
 pub data Settlement {

@@ -1,8 +1,8 @@
 import ./parse { read_campaign }
 
 // Each bill, the total raised, and any runaways.
-fn settled(text: Text) -> Text {
-  campaign = read_campaign(text)
+fn settled(text: Text, list: [u8]? = none) -> Text {
+  campaign = read_campaign(text, list)
   settlement = settle(campaign)
   var parts = List<Text>()
   for sponsor, bill in settlement.outcome.bills {
@@ -182,4 +182,28 @@ test "a circle that only a runaway's money reaches is named too, if its goals ar
   expect settled(campaign) == "{bills}; runaway A+B; runaway C+D"
   expect settled("{campaign} once public reaches 10") == "{bills}; runaway A+B; runaway C+D"
   expect settled("{campaign} once total reaches 11") == "{bills}; runaway A+B"
+}
+
+const ann_and_bo = "date,donor,amount\n2026-12-01,Ann,30\n2026-12-02,Bo,10".bytes
+
+test "terms limit only the public's money, and a goal measures all of it" {
+  expect settled(
+    """
+      public: 60
+      Lump: give 500
+      A: match 50% of {each("others", "public + Lump")}, first 20 per donor once public reaches 100
+      """,
+    ann_and_bo,
+  ) == "Lump 500.00; A 265.00; total 865.00"
+}
+
+test "money that a match leaves out starts no runaway there, but a sponsor's does" {
+  pair = """
+    public: 60
+    A: match 100% of others, dated 2026-12-03 to 2026-12-04
+    B: match 100% of {each("A", "others, first 0 per donor")}
+    """
+  expect settled(pair, ann_and_bo) == "A 0.00; B 0.00; total 100.00"
+  expect settled("{pair}\nC: give 1 once donors reach 2", ann_and_bo)
+    == "A 0.00; B 0.00; C 1.00; total 101.00; runaway A+B"
 }

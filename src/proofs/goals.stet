@@ -46,6 +46,10 @@ pub proof fn more_public_money_lowers_no_bill(
 ) {
   require richer.pledges == poorer.pledges and richer.public.value() >= poorer.public.value()
   require richer.donor_count.value() >= poorer.donor_count.value()
+  require every sponsor in 0..poorer.pledges.size {
+    covered_cents(richer, sponsor) >= covered_cents(poorer, sponsor)
+  }
+
   require low.outcome.follows_from(poorer) and low.is_lowest(poorer)
   require high.outcome.follows_from(richer) and high.leaves_nobody_out(richer)
 

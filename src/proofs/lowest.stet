@@ -86,7 +86,7 @@ proof fn every_giver_has_excess(
       every_giver_has_excess(campaign, in_force, ranks, scaling, source)
     }
 
-    public = campaign.public.value()
+    public = covered_cents(campaign, giver)
     matched_has_excess(scaling, public, giver, terms.sources)
     rate = terms.rate.value
     share_has_excess(

@@ -60,7 +60,7 @@ proof fn giver_has_excess(
   plan = scaling.other
   pledge = campaign.pledges[giver]
   if pledge.gift is :matching(terms) {
-    public = campaign.public.value()
+    public = covered_cents(campaign, giver)
     if givers[..at].find_where(source => drives(campaign, source, giver)) is some(earlier) {
       giver_has_excess(campaign, in_force, givers, members, scaling, earlier)
       source_is_matched(plan, giver, terms.sources, givers[earlier])
