@@ -2,6 +2,7 @@
 import big { Nat }
 import unicode
 import ./campaign { Campaign, Goal, Match, Pledge, Sources }
+import ./coverage { Coverage }
 import ./gifts { Gifts }
 import ./money { Money, exact_text, spelled }
 import ./outcome { Outcome }
@@ -194,8 +195,23 @@ fn working(campaign: Campaign, gifts: Gifts, sponsor: Size) -> Text {
   :matching(terms) = campaign.pledges[sponsor].gift else return ""
   covered = campaign.covered(sponsor)
   matched = gifts.in_cents(gifts.matched(covered, sponsor, terms.sources))
-  "  It matches {join_with_and(matched_gifts(campaign, gifts, terms.sources, covered, matched))}.\n"
+  left_out(campaign.coverages[sponsor])
+    + "  It matches {join_with_and(matched_gifts(campaign, gifts, terms.sources, covered, matched))}.\n"
     + "  {arithmetic(terms, matched)}\n"
+}
+
+// The line on the public's money that a match doesn't cover, or nothing if it covers all of it.
+fn left_out(coverage: Coverage) -> Text {
+  var parts = List<Text>()
+  for (amount, reason) in [
+    (coverage.unlisted, "with no donor or date"),
+    (coverage.outside_dates, "outside its dates"),
+    (coverage.over_limit, "over its limit per donor"),
+  ] {
+    if not amount.is_zero() { parts.push("{amount} {reason}") }
+  }
+
+  if parts.is_empty() { "" } else { "  It leaves out {join_with_and(parts)}.\n" }
 }
 
 // Breaks the `matched` cents down by who gave them.
