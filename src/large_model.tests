@@ -2,7 +2,6 @@
 // from the real Outcome, whose gifts are checked, and finds the runaways in a way of its own.
 import random
 import ./outcome { Outcome }
-import ./parse { read_campaign }
 import ./worlds { World, for_each_world, large_world, total_cents }
 
 fn is_driven(world: World, from: Int, to: Int) -> Bool {
@@ -17,9 +16,7 @@ fn spread(world: World, starts: [Int], among: [Int]) -> List<Int> {
 
 fn givers(world: World, active: [Int]) -> List<Int> {
   able = active.filter(i => world.promises[i].cap != 0 and world.promises[i].sixths != 0)
-  starts = able.filter(i => {
-    world.promises[i].sixths is none or (world.promises[i].has_public and world.public > 0)
-  })
+  starts = able.filter(i => world.promises[i].sixths is none or world.split(i).covered > 0)
 
   spread(world, starts, able)
 }
@@ -61,7 +58,7 @@ fn runaways_among(world: World, active: [Int]) -> List<List<Int>> {
 
 // Unbills the runaways of the first level, and moves on if the total gets to a level that has more.
 fn expected_runaways(world: World, levels: [Int]) -> List<List<Int>> {
-  campaign = read_campaign(world.campaign_text())
+  campaign = world.campaign()
   named = runaways_among(world, world.met_by(levels[0]))
   billable = world.everyone().filter(i => not named.any(group => group.has(i)))
   var active = billable.filter(i => world.promises[i].target is none)
@@ -114,7 +111,7 @@ test "a goal that the public meets alone is as good as no goal" (seed: u32) {
   for_each_world(seed, large_world, world => {
     var plain = copy world
     for i in world.everyone() {
-      if world.is_target_met(i, world.public) { plain.promises[i].target = none }
+      if world.is_target_met(i, world.public()) { plain.promises[i].target = none }
     }
 
     expect world.settled().outcome.bills == plain.settled().outcome.bills

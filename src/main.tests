@@ -1,8 +1,8 @@
 // These tests run the real main on a simulated machine.
 import server/scenarios { CommandResult, run_command, write_file }
-import ./helpers { cents }
+import ./helpers { cents, day }
 import ./model_report { expected_report }
-import ./worlds { for_each_world, random_world }
+import ./worlds { days_per_list, for_each_world, random_world }
 
 const library: Str = embed "../examples/library.txt"
 const library_report: Str = embed "../examples/library.out"
@@ -66,16 +66,26 @@ fn evenly_spaced(report: Str) -> List<Text> {
 }
 
 type Donation = Int where 0 <= it <= 20
+type Day = Int where 0 <= it < days_per_list
 
-test "every word and figure of the report is the model's" (seed: u32, drawn: Donation)
+test "every word and figure of the report is the model's" (seed: u32, drawn: Donation, chosen: Day?)
     with scenarios {
   with_tool(() => for_each_world(seed, random_world, small => {
     for factor in [1, 98_765] {
       world = small.scaled(factor)
       donation = drawn * factor
-      run = run_command("--donation {cents(donation)}", input: world.campaign_text())
+      latest = world.rows().map(row => row.day).max()
+      on = chosen else latest else 0
+      var options = "--donation {cents(donation)}"
+      if world.list_file() is some(list) {
+        write_file("gifts.csv", list)
+        options.add(" --gifts gifts.csv")
+        if on != latest { options.add(" --on {day(on)}") }
+      }
+
+      run = run_command(options, input: world.campaign_text())
       expect run.exit_code == 0 and run.stderr.is_empty()
-      expect evenly_spaced(run.stdout) == expected_report(world, donation)
+      expect evenly_spaced(run.stdout) == expected_report(world, donation, on)
     }
   }))
 }

@@ -41,7 +41,7 @@ fn World.gifts_for(self, stances: [Stance]) -> Fractions? {
           if is_matched { row[j] = -sixths }
         }
 
-        constants.push(if promise.has_public { sixths * @public } else { 0 })
+        constants.push(sixths * @split(i).covered)
       }
     }
 
@@ -63,7 +63,7 @@ fn World.is_kept(self, i: Int, gifts: Fractions) -> Bool {
   promise = @promises[i]
   limit = promise.cap.map(cap => 6 * cap * gifts.denominator) else Int.max_value()
   sixths = promise.sixths else return 6 * gifts.numerators[i] == limit
-  var base = if promise.has_public { @public * gifts.denominator } else { 0 }
+  var base = @split(i).covered * gifts.denominator
   for j, is_matched in promise.matches {
     if is_matched { base += gifts.numerators[j] }
   }
@@ -122,7 +122,7 @@ fn expected_from(world: World, levels: [Int]) -> Expected {
   var triggers: List<Int?> = List.filled(world.promises.size, none)
   loop {
     gifts = world.lowest_gifts(active) else panic("the runaways are left out")
-    total = world.public + gifts.bills().sum()
+    total = world.public() + gifts.bills().sum()
     if levels[1..].any(
       level => level <= total and world.runaways(world.met_by(level)) != runaways
     ) {
@@ -133,7 +133,7 @@ fn expected_from(world: World, levels: [Int]) -> Expected {
     if next == active { return Expected { gifts, triggers, runaways } }
     for i in next {
       if not active.has(i) and world.promises[i].target is some(target) {
-        triggers[i] = if target.is_public { world.public } else { total }
+        triggers[i] = world.progress(target, total)
       }
     }
 
@@ -146,7 +146,7 @@ test "the bills, the total and the runaways are the model's" (seed: u32) {
     expected = expected_of(world)
     settlement = world.settled()
     expect settlement.outcome.bills == expected.gifts.bills().map(bill => cents(bill))
-    expect total_cents(settlement.outcome) == world.public + expected.gifts.bills().sum()
+    expect total_cents(settlement.outcome) == world.public() + expected.gifts.bills().sum()
     expect settlement.runaways.map(group => group.map(i => Int(i))) == expected.runaways
   })
 }
@@ -174,4 +174,20 @@ test "the random worlds often have runaways, and goals that are met" {
   settlements = List.filled_by(500, _ => random_world(edit rng).settled())
   expect settlements.count(settlement => not settlement.runaways.is_empty()) >= 15
   expect settlements.count(settlement => settlement.unlocked_by.any(by => by is not none)) >= 100
+}
+
+test "the lists often leave money out, meet a donor goal, or keep a circle from running away" {
+  var rng = random.new(1)
+  worlds = List.filled_by(500, _ => random_world(edit rng).with_list(edit rng))
+  splits = worlds.flat_map(world => world.everyone().map(i => world.split(i)))
+  expect splits.count(split => split.covered > 0 and split.outside > 0 and split.over > 0) >= 20
+  expect worlds.count(world => world.everyone().any(i => {
+    world.promises[i].target?.counted == :donors and world.settled().is_triggered(i)
+  })) >= 50
+
+  expect worlds.count(world => {
+    var unlimited = copy world
+    for edit promise in unlimited.promises { (promise.days, promise.limit) = (none, none) }
+    world.settled().runaways.size < unlimited.settled().runaways.size
+  }) >= 5
 }

@@ -1,9 +1,11 @@
 // Writes the report that the brute-force model's answer calls for, with none of the program's code.
 // The lines have no indents, and their words are one space apart.
+import ./helpers { day }
 import ./model { Expected, expected_of }
-import ./worlds { Promise, Target, World }
+import ./worlds { Promise, Split, Target, World }
 
-pub fn expected_report(world: World, donation: Int) -> List<Text> {
+// The donation is made on day `on`, if there's a list.
+pub fn expected_report(world: World, donation: Int, on: Int) -> List<Text> {
   expected = expected_of(world)
   var lines = world.everyone().flat_map(i => paragraph(world, expected, i))
   for group in expected.runaways {
@@ -15,15 +17,15 @@ pub fn expected_report(world: World, donation: Int) -> List<Text> {
   }
 
   lines += [
-    "Public gifts {amount(world.public)}",
+    "Public gifts {amount(world.public())}",
     "Sponsors' bills {amount(expected.gifts.bills().sum())}",
     "Total raised {amount(total(world, expected))}",
     "",
   ]
-  lines + forecast(world, expected, donation)
+  lines + forecast(world, expected, donation, on)
 }
 
-fn total(world: World, expected: Expected) -> Int { world.public + expected.gifts.bills().sum() }
+fn total(world: World, expected: Expected) -> Int { world.public() + expected.gifts.bills().sum() }
 
 fn is_named(expected: Expected, i: Int) -> Bool { expected.runaways.any(group => group.has(i)) }
 
@@ -42,7 +44,11 @@ fn paragraph(world: World, expected: Expected, i: Int) -> List<Text> {
 fn promised(world: World, promise: Promise) -> Text {
   goal = if promise.target is some(target) {
     verb = if target.is_strict { "passes" } else { "reaches" }
-    ", once {measure(target)} {verb} {amount(target.amount)}"
+    if target.counted is :donors {
+      ", once donors reach {target.amount}"
+    } else {
+      ", once {measure(target)} {verb} {amount(target.amount)}"
+    }
   } else {
     ""
   }
@@ -52,23 +58,32 @@ fn promised(world: World, promise: Promise) -> Text {
   if promise.has_public { names.insert(0, "the public") }
   whose = if matches_others(promise) { "everyone else" } else { listed(names) }
   limit = promise.cap.map(cap => "up to {amount(cap)}") else "with no cap"
-  "{sixths}/6 of gifts from {whose}, {limit}{goal}"
+  "{sixths}/6 of gifts from {whose}{promise.terms_text()}, {limit}{goal}"
 }
 
 fn measure(target: Target) -> Text {
-  if target.is_public { "public giving" } else { "the total" }
+  if target.counted is :public { "public giving" } else { "the total" }
 }
 
 fn reasons(world: World, expected: Expected, i: Int) -> List<Text> {
   if is_named(expected, i) { return ["Left unbilled, as part of a runaway named below."] }
   target = world.promises[i].target else return working(world, expected, i)
   if expected.triggers[i] is some(trigger) {
-    line = "Triggered: {measure(target)} got to {amount(trigger)} without this pledge."
+    line = if target.counted is :donors {
+      "Triggered: the donor count is {trigger}."
+    } else {
+      "Triggered: {measure(target)} got to {amount(trigger)} without this pledge."
+    }
+
     return [line] + working(world, expected, i)
   }
 
-  progress = if target.is_public { world.public } else { total(world, expected) }
+  progress = world.progress(target, total(world, expected))
   short = target.amount + Int(target.is_strict) - progress
+  if target.counted is :donors {
+    return ["Not triggered: the donor count is {progress}, which is {short} short."]
+  }
+
   [
     "Not triggered: without this pledge {measure(target)} is {amount(progress)}, "
       + "which is {amount(short)} short.",
@@ -89,8 +104,9 @@ fn working(world: World, expected: Expected, i: Int) -> List<Text> {
     sources.map(j => "{exact(gifts[j], over)} from S{j}")
   }
 
-  if promise.has_public { parts.insert(0, "{amount(world.public)} from the public") }
-  base = from_sponsors + if promise.has_public { world.public * over } else { 0 }
+  split = world.split(i)
+  if promise.has_public { parts.insert(0, "{amount(split.covered)} from the public") }
+  base = from_sponsors + split.covered * over
   ending = if sixths * base > 6 * gifts[i] {
     ", so the cap applies"
   } else if gifts[i] % over != 0 {
@@ -99,18 +115,28 @@ fn working(world: World, expected: Expected, i: Int) -> List<Text> {
     ""
   }
 
-  [
+  left_out(split) + [
     "It matches {listed(parts)}.",
     "{sixths}/6 of {exact(base, over)} is {exact(sixths * base, 6 * over)}{ending}.",
   ]
 }
 
-fn forecast(world: World, before: Expected, donation: Int) -> List<Text> {
-  richer = World { ..world, public: world.public + donation }
+fn left_out(split: Split) -> List<Text> {
+  var parts = List<Text>()
+  if split.unlisted > 0 { parts.push("{amount(split.unlisted)} with no donor or date") }
+  if split.outside > 0 { parts.push("{amount(split.outside)} outside its dates") }
+  if split.over > 0 { parts.push("{amount(split.over)} over its limit per donor") }
+  if parts.is_empty() { [] } else { ["It leaves out {listed(parts)}."] }
+}
+
+fn forecast(world: World, before: Expected, donation: Int, on: Int) -> List<Text> {
+  richer = world.with_donation(donation, on)
+  who = if world.list is none { "" } else { " from a new donor on {day(on)}" }
   after = expected_of(richer)
   gain = total(richer, after) - total(world, before)
   var lines: List<Text> = [
-    "One more public donation of {amount(donation)} would {if gain < 0 { "lose" } else { "add" }} "
+    "One more public donation of {amount(donation)}{who} "
+      + "would {if gain < 0 { "lose" } else { "add" }} "
       + "{amount(gain.abs())}, for a total of {amount(total(richer, after))}:",
     "The donation +{amount(donation)}",
   ]

@@ -101,8 +101,8 @@ test "a comment doesn't swallow the lines after a lone CR" {
   expect complaint("# Gala\rpublic: 100\rA: give 5\r") == "1:7: a line has to end with LF or CR LF"
 }
 
-fn accepted(text: Str) -> Campaign? {
-  read_campaign(text) catch _ { return none }
+fn accepted(text: Str, list: [u8]? = none) -> Campaign? {
+  read_campaign(text, list) catch _ { return none }
 }
 
 test "no line is lost, whichever of Unicode's line breaks come before it" (seed: u32) {
@@ -115,8 +115,9 @@ test "no line is lost, whichever of Unicode's line breaks come before it" (seed:
       mixed.add(line + if rng.below(6) == 0 { odd } else { "\n" })
     }
 
-    expect read_campaign(plain) == read_campaign(world.campaign_text())
-    if accepted(mixed) is some(campaign) { expect campaign == read_campaign(plain) }
+    list = world.list_file()
+    expect read_campaign(plain, list) == world.campaign()
+    if accepted(mixed, list) is some(campaign) { expect campaign == world.campaign() }
   })
 }
 

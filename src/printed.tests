@@ -1,11 +1,12 @@
 // Reads the printed reports of large campaigns as a treasurer would, and checks that they add up.
 import random
+import ./campaign { Campaign }
 import ./donation { Forecast }
-import ./helpers { cents }
+import ./helpers { cents, day }
 import ./parse { read_campaign }
 import ./report
 import ./settle { settle }
-import ./worlds { World, for_each_world, large_world }
+import ./worlds { World, days_per_list, for_each_world, large_world }
 
 // Reads an amount such as 1,250.50 or -3.00, which may end a clause.
 fn read_cents(word: Str) -> Int {
@@ -20,31 +21,31 @@ fn figure_after(text: Str, phrase: Str) -> Int? {
 
 data Statement { bills: List<Int>, triggers: List<Int?>, public: Int, billed: Int, total: Int }
 
-fn read_statement(campaign_text: Str, sponsor_count: Size) -> Statement {
-  campaign = read_campaign(campaign_text)
+fn read_statement(campaign: Campaign) -> Statement {
   text = report.statement(campaign, settle(campaign))
-  paragraphs = List.filled_by(sponsor_count, i => {
+  paragraphs = List.filled_by(campaign.pledges.size, i => {
     text.split_text("\n\n").first_where(paragraph => paragraph.starts_with("S{i} owes "))
       else panic("every sponsor has a bill")
   })
 
   Statement {
     bills: paragraphs.map(paragraph => figure_after(paragraph, " owes ") else panic("it's there")),
-    triggers: paragraphs.map(paragraph => figure_after(paragraph, " got to ")),
+    triggers: paragraphs.map(paragraph => {
+      figure_after(paragraph, " got to ")
+        else figure_after(paragraph, "Triggered: the donor count is")
+    }),
     public: figure_after(text, "Public gifts") else panic("every total is printed"),
     billed: figure_after(text, "Sponsors' bills") else panic("every total is printed"),
     total: figure_after(text, "Total raised") else panic("every total is printed"),
   }
 }
 
-fn statement_of(world: World) -> Statement {
-  read_statement(world.campaign_text(), world.promises.size)
-}
+fn statement_of(world: World) -> Statement { read_statement(world.campaign()) }
 
 test "the printed bills keep their caps and goals, and sum to the printed totals" (seed: u32) {
   for_each_world(seed, large_world, world => {
     printed = statement_of(world)
-    expect printed.public == world.public
+    expect printed.public == world.public()
     expect printed.billed == printed.bills.sum()
     expect printed.total == printed.public + printed.billed
     for i, bill in printed.bills {
@@ -59,18 +60,20 @@ test "the printed bills keep their caps and goals, and sum to the printed totals
 }
 
 type Donation = Int where 0 <= it <= 50
+type Day = Int where 0 <= it < days_per_list
 
 test "the printed forecast adds up, and comes true once the donation is made" (
   seed: u32,
   donation: Donation,
+  on: Day,
 ) {
   for_each_world(seed, large_world, world => {
-    text = world.campaign_text()
     before = statement_of(world)
-    after = read_statement("{text}public: {cents(donation)}\n", world.promises.size)
+    after = statement_of(world.with_donation(donation, on))
 
-    campaign = read_campaign(text)
-    forecast = Forecast(campaign, settle(campaign), cents(donation)).explain(campaign)
+    campaign = world.campaign()
+    date = world.list.map(_ => day(on))
+    forecast = Forecast(campaign, settle(campaign), cents(donation), date).explain(campaign)
     headline = figure_after(forecast, "would add")
       else figure_after(forecast, "would lose").map(loss => -loss)
     rows = world.everyone().map(i => figure_after(forecast, " S{i} ") else 0)
@@ -83,11 +86,14 @@ test "the printed forecast adds up, and comes true once the donation is made" (
   })
 }
 
-test "the order of the lines changes no bill and no trigger" (seed: u32) {
+test "the order of the lines and rows changes no bill and no trigger" (seed: u32) {
   var rng = random.new(seed)
   for_each_world(seed, large_world, world => {
     var lines = world.campaign_text().lines().map(line => "{line}")
     rng.shuffle(edit lines)
-    expect read_statement(lines.join("\n"), world.promises.size) == statement_of(world)
+    var shuffled = copy world
+    if edit shuffled.list is some(rows) { rng.shuffle(edit rows) }
+    expect read_statement(read_campaign(lines.join("\n"), shuffled.list_file()))
+      == statement_of(world)
   })
 }

@@ -1,20 +1,75 @@
 // Random campaigns in plain Ints, for the tests that compare the program with a model.
 import random
-import ./helpers { cents }
+import ./campaign { Campaign }
+import ./helpers { cents, day }
 import ./outcome { Outcome }
 import ./parse { read_campaign }
 import ./settle { Settlement, settle }
 
 // Amounts are in cents, and rates in sixths. A lump sum has no rate, and `cap` is its amount.
-pub data Promise { sixths: Int?, has_public: Bool, matches: List<Bool>, cap: Int?, target: Target? }
-pub data Target { is_public: Bool, is_strict: Bool, amount: Int }
-pub data World { public: Int, promises: List<Promise> }
+pub data Promise {
+  sixths: Int?,
+  has_public: Bool,
+  matches: List<Bool>,
+  days: (Int, Int)? = none,
+  limit: Int? = none,
+  cap: Int?,
+  target: Target?,
+}
+
+pub type Counted = total | public | donors
+pub data Target { counted: Counted, is_strict: Bool, amount: Int }
+pub data Row { day: Int, donor: Int, amount: Int }
+pub data World { unlisted: Int, list: List<Row>? = none, promises: List<Promise> }
+
+pub fn World.rows(self) -> List<Row> { @list else [] }
+
+pub fn World.public(self) -> Int { @unlisted + @rows().sum(row => row.amount) }
+
+pub fn World.progress(self, target: Target, total: Int) -> Int {
+  match target.counted {
+    :total => total
+    :public => @public()
+    :donors => Set.of(@rows().filter(row => row.amount > 0).map(row => row.donor)).size
+  }
+}
+
+// What becomes of the public's cents, for one match.
+pub data Split { covered: Int = 0, unlisted: Int = 0, outside: Int = 0, over: Int = 0 }
+
+// Goes down the list, and uses up each donor's limit as their gifts come.
+pub fn World.split(self, i: Int) -> Split {
+  promise = @promises[i]
+  if not promise.has_public { return Split {} }
+  if promise.days is none and promise.limit is none { return Split { covered: @public() } }
+  var split = Split { unlisted: @unlisted }, room = Map<Int, Int>()
+  for row in @rows() {
+    if promise.days is some((first, last)) and (row.day < first or row.day > last) {
+      split.outside += row.amount
+      continue
+    }
+
+    edit left = room.get_or_insert(row.donor, promise.limit else Int.max_value())
+    part = min(left, row.amount)
+    left -= part
+    split.covered += part
+    split.over += row.amount - part
+  }
+
+  split
+}
+
+// The world once someone new has given this much. The day only matters if there's a list.
+pub fn World.with_donation(self, amount: Int, on: Int) -> World {
+  rows = @list else return World { ..self, unlisted: @unlisted + amount }
+  World { ..self, list: rows + [Row { day: on, donor: donors_per_list, amount }] }
+}
 
 pub fn World.everyone(self) -> List<Int> { List.filled_by(@promises.size, i => Int(i)) }
 
 pub fn World.is_target_met(self, i: Int, total: Int) -> Bool {
   target = @promises[i].target else return true
-  progress = if target.is_public { @public } else { total }
+  progress = @progress(target, total)
   progress > target.amount or (progress == target.amount and not target.is_strict)
 }
 
@@ -26,9 +81,9 @@ pub fn World.met_by(self, total: Int) -> List<Int> {
 pub fn World.levels(self) -> List<Int> {
   needed = @promises
     .filter_map(promise => promise.target)
-    .filter(target => not target.is_public)
+    .filter(target => target.counted is :total)
     .map(target => target.amount + Int(target.is_strict))
-  [@public] + needed.filter(total => total > @public).sorted()
+  [@public()] + needed.filter(total => total > @public()).sorted()
 }
 
 // The amounts are small, so that ties and parts of a cent are common.
@@ -39,7 +94,7 @@ pub fn random_world(edit rng: random.Rng) -> World {
     is_lump = rng.below(5) == 0
     matches = List.filled_by(count, j => j != i and rng.below(3) > 0)
     target = Target {
-      is_public: rng.below(5) == 0,
+      counted: if rng.below(5) == 0 { :public } else { :total },
       is_strict: rng.below(2) == 0,
       amount: rng.below(25),
     }
@@ -53,7 +108,7 @@ pub fn random_world(edit rng: random.Rng) -> World {
     })
   }
 
-  World { public: rng.below(10), promises }
+  World { unlisted: rng.below(10), promises }
 }
 
 // Has 5 to 12 sponsors. They mostly match within a team, so that there can be several circles.
@@ -70,7 +125,7 @@ pub fn large_world(edit rng: random.Rng) -> World {
     })
 
     target = Target {
-      is_public: rng.below(5) == 0,
+      counted: if rng.below(5) == 0 { :public } else { :total },
       is_strict: rng.below(2) == 0,
       amount: rng.below(if rng.below(2) == 0 { 12 } else { 100 }),
     }
@@ -88,16 +143,47 @@ pub fn large_world(edit rng: random.Rng) -> World {
     })
   }
 
-  World { public: rng.below(10), promises }
+  World { unlisted: rng.below(10), promises }
+}
+
+pub const days_per_list = 5
+const donors_per_list = 4
+
+// Adds a short list, and some terms and donor goals. Donors often give twice, or give nothing.
+pub fn World.with_list(self, edit rng: random.Rng) -> World {
+  var listed = copy self
+  listed.list = List.filled_by(rng.below(7), _ => Row {
+    day: rng.below(days_per_list),
+    donor: rng.below(donors_per_list),
+    amount: rng.below(5),
+  })
+
+  for edit promise in listed.promises {
+    if promise.sixths is not none and promise.has_public {
+      first = rng.below(days_per_list)
+      if rng.below(2) == 0 { promise.days = (first, first + rng.below(3)) }
+      if rng.below(2) == 0 { promise.limit = rng.below(5) }
+    }
+
+    if rng.below(5) == 0 {
+      promise.target = Target { counted: :donors, is_strict: false, amount: 1 + rng.below(4) }
+    }
+  }
+
+  listed
 }
 
 // Multiplies every amount, so that they can run to thousands.
 pub fn World.scaled(self, factor: Int) -> World {
   var scaled = copy self
-  scaled.public *= factor
+  scaled.unlisted *= factor
+  scaled.list = @list.map(rows => rows.map(row => Row { ..row, amount: row.amount * factor }))
   for edit promise in scaled.promises {
     promise.cap = promise.cap.map(cap => cap * factor)
-    if edit promise.target is some(target) { target.amount *= factor }
+    promise.limit = promise.limit.map(limit => limit * factor)
+    if edit promise.target is some(target) and target.counted is not :donors {
+      target.amount *= factor
+    }
   }
 
   scaled
@@ -112,18 +198,24 @@ fn Promise.gift_text(self) -> Text {
   }
 
   whose = if sources.size == @matches.size { "others" } else { sources.join(" + ") }
-  "match {sixths}/6 of {whose}" + if cap.is_empty() { "" } else { " up to {cap}" }
+  "match {sixths}/6 of {whose}{@terms_text()}" + if cap.is_empty() { "" } else { " up to {cap}" }
+}
+
+pub fn Promise.terms_text(self) -> Text {
+  dates = if @days is some((first, last)) { ", dated {day(first)} to {day(last)}" } else { "" }
+  dates + if @limit is some(limit) { ", first {cents(limit)} per donor" } else { "" }
 }
 
 fn Promise.goal_text(self) -> Text {
   target = @target else return ""
-  measure = if target.is_public { "public" } else { "total" }
+  if target.counted is :donors { return " once donors reach {target.amount}" }
+  measure = target.counted.name
   " once {measure} {if target.is_strict { "passes" } else { "reaches" }} {cents(target.amount)}"
 }
 
 // The world as a campaign file.
 pub fn World.campaign_text(self) -> Text {
-  var text = "public: {cents(@public)}\n"
+  var text = "public: {cents(@unlisted)}\n"
   for i, promise in @promises {
     text.add("S{i}: {promise.gift_text()}{promise.goal_text()}\n")
   }
@@ -131,8 +223,21 @@ pub fn World.campaign_text(self) -> Text {
   text
 }
 
+// The world's list as a file. A donor's name isn't always written in the same way.
+pub fn World.list_file(self) -> List<u8>? {
+  var text = "date,donor,amount\n"
+  for at, row in try @list {
+    name = if at % 2 == 0 { "Donor {row.donor}" } else { "DONOR  {row.donor}" }
+    text.add("{day(row.day)},{name},\"{cents(row.amount)}\"\n")
+  }
+
+  text.into_bytes()
+}
+
+pub fn World.campaign(self) -> Campaign { read_campaign(@campaign_text(), @list_file()) }
+
 // Settles the world with the real code.
-pub fn World.settled(self) -> Settlement { settle(read_campaign(@campaign_text())) }
+pub fn World.settled(self) -> Settlement { settle(@campaign()) }
 
 pub fn total_cents(outcome: Outcome) -> Int {
   outcome.total.cents.to_integer().to_int() else panic("a world's amounts are small")
@@ -140,7 +245,12 @@ pub fn total_cents(outcome: Outcome) -> Int {
 
 const worlds_per_seed = 10
 
+// Checks each world as it was drawn, and again with a list.
 pub fn for_each_world(seed: u32, draw: fn(edit random.Rng) -> World, check: fn(World)) {
   var rng = random.new(seed)
-  for _ in 0..worlds_per_seed { check(draw(edit rng)) }
+  for _ in 0..worlds_per_seed {
+    world = draw(edit rng)
+    check(world)
+    check(world.with_list(edit rng))
+  }
 }
