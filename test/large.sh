@@ -3,8 +3,10 @@
 set -eu
 
 expect_total() {
-  "$PROGRAM" campaign > out
-  grep -q "^Total raised  *$1\$" out || { echo "expected $1, but got: $(grep ^Total out)"; exit 1; }
+  total=$1
+  shift
+  "$PROGRAM" campaign "$@" > out
+  grep -q "^Total raised  *$total\$" out || { echo "expected $total, but got: $(grep ^Total out)"; exit 1; }
 }
 
 expect_runaways() {
@@ -64,3 +66,23 @@ expect_runaways 1
 ring 99.9% > campaign
 expect_total 999,001.00
 expect_runaways 0
+
+# Writes a list of 200,000 gifts of 10, from this many donors. The first half are a day earlier.
+list() {
+  awk -v donors="$1" 'BEGIN {
+    print "date,donor,amount"
+    for (i = 0; i < 200000; i++) {
+      printf "2026-12-0%d,\"Donor, %d\",10\n", 1 + (i >= 100000), i % donors
+    }
+  }'
+}
+
+# Sponsor i matches the first i cents from each donor on the second day, which is 12.75 a donor.
+for i in $(seq 50); do
+  printf 'S%d: match 100%% of public, dated 2026-12-02 to 2026-12-02, ' "$i"
+  printf 'first 0.%02d per donor once donors reach 1\n' "$i"
+done > campaign
+list 200000 > gifts.csv
+expect_total 3,275,000.00 --gifts gifts.csv
+list 1 > gifts.csv
+expect_total 2,000,012.75 --gifts gifts.csv
