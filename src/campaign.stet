@@ -91,6 +91,8 @@ pub fn Goal.least_to_meet(self) -> Nat {
 }
 
 pub fn Pledge.scope(self) -> Scope? {
+  claim if @gift is :matching(terms) { result == terms.scope } else { result is none }
+
   :matching(terms) = @gift else return none
   terms.scope
 }

@@ -72,6 +72,7 @@ pub fn Forecast.new(
 fn with_donation(campaign: Campaign, donation: Money, day: Date?) -> Campaign {
   claim result.pledges == campaign.pledges
   claim result.public.value() == campaign.public.value() + donation.value()
+  claim result.giving.adds_donation(campaign.giving, donation, day)
 
   Campaign(campaign.giving.with_donation(donation, day), campaign.pledges)
 }

@@ -45,10 +45,23 @@ pub fn Giving.latest_date(self) -> Date? {
   @donors.flat_map(donor => donor.gifts.map(gift => gift.date)).max()
 }
 
-// Adds a gift from a new donor on that day, or with no day, one more `public:` line.
+// It has one more gift, from a new donor on that day, or with no day, one more `public:` line.
+pub spec fn Giving.adds_donation(self, before: Giving, amount: Money, day: Date?) -> Bool {
+  date = day
+    else return @donors == before.donors
+      and @unlisted.value() == before.unlisted.value() + amount.value()
+  @unlisted == before.unlisted
+    and @donors.last() is some(newcomer)
+    and @donors == before.donors + [newcomer]
+    and newcomer.gifts is [gift]
+    and gift.date == date
+    and gift.amount == amount
+}
+
 pub fn Giving.with_donation(self, amount: Money, day: Date?) -> Giving {
   claim result.cents() == @cents() + amount.value()
   claim result.paying_donors() == @paying_donors() + Int(day is not none and amount.value() > 0)
+  claim result.adds_donation(self, amount, day)
 
   date = day else return Giving { ..self, unlisted: @unlisted.add(amount) }
   Giving { ..self, donors: @donors + [Donor { gifts: [DatedGift { date, amount }] }] }

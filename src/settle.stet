@@ -43,8 +43,8 @@ pub fn settle(campaign: Campaign) -> Settlement {
   claim every sponsor, pledge in campaign.pledges {
     if pledge.goal is some(goal) and result.unlocked_by[sponsor] is some(amount) {
       is_enough(goal, amount.value()) and match goal.measure {
-        :public => amount == campaign.public.cents
-        :donors => amount == campaign.donor_count
+        :public => amount.value() == campaign.public.value()
+        :donors => amount.value() == campaign.donor_count.value()
         :total =>
           amount.value() + result.outcome.bills[sponsor].value() <= result.outcome.total.value()
       }
