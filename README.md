@@ -6,6 +6,7 @@ Settles a charity's matching gifts when they depend on one another. It solves th
     tmp/main examples/library.txt
     tmp/main examples/library.txt --donation 1,000
     tmp/main < examples/runaway.txt
+    tmp/main examples/tuesday.txt --gifts examples/tuesday.csv --on 2026-12-01
 
 The first campaign is
 
@@ -41,7 +42,7 @@ and [its report](examples/library.out) ends with
       Birch Trust    +36.36
       Cedar Bank     +45.45
 
-It exits with 0 once it has printed a settlement, even one that names a runaway. 1 is a mistake in the campaign, 2 a bad option or an unreadable file, and 3 lost output. A closed pipe ends it with 141.
+It exits with 0 once it has printed a settlement, even one that names a runaway. 1 is a mistake in the campaign or the donor list, 2 a bad option or an unreadable file, and 3 lost output. A closed pipe ends it with 141.
 
 ## Writing a campaign
 
@@ -61,33 +62,55 @@ Each bill is its exact amount rounded down to the cent. Matches are worked out o
 
 A *runaway* is a group of uncapped pledges that would drive each other up forever. It's named, and the campaign is settled as if those pledges had never been made.
 
+## Matching gifts from a donor list
+
+`--gifts FILE` reads a donation platform's export, as UTF-8 CSV. Its header has `date`, `donor` and `amount` once each, in any order and case. Other columns, blank lines and spaces around values are ignored.
+
+    date,donor,amount
+    2026-12-01,"Wu, Dana","1,250.50"
+
+Each row is a public gift, on top of any `public:` lines. Donors' names compare as sponsors' do. A donor with a sponsor's name is refused, since that row may be their pledge being paid. With a list, a campaign can also say
+
+    Acme: match 100% of others, dated 2026-12-01 to 2026-12-02, first 250 per donor, up to 5,000
+    Birch: give 1,000 once donors reach 200
+
+- A match of the public may have either of those *terms*, or both in that order. Both end days count. Each donor's gifts within the dates are added up, and the match covers that sum as far as the limit, before the rate applies.
+- A match with terms covers no `public:` line, and the report says what it leaves out. The sponsors among its sources are matched whole.
+- `once donors reach` counts the list's different donors who gave more than zero. Every goal measures all the public's gifts, whatever its pledge's terms.
+- One more donation comes from a new donor, on the day that `--on DATE` gives, or else on the list's latest date. A list with no gifts needs `--on`.
+
 ## What's proved
 
 **Checked on every run.** The solver isn't proved. The gifts and the runaways that it comes to are checked, and the program would stop with no bills if one failed. One check is proved to pass only gifts that are exactly what the pledges in force promise, and the lowest that keep them. Another is proved to pass only real runaways.
 
-**Proved of every settlement,** with the help of those checks:
+**Proved of every campaign,** once its list has been read and each donor's rows put together:
+- A match with terms covers exactly each donor's gifts within its dates, added up, as far as its limit. So it covers no gift outside its dates, and no more of a donor's money than its limit. A match of the public with no terms covers all its gifts.
+- What a match of the public covers and what it leaves out sum to the public's gifts.
+- The donor count is the number of donors who gave more than zero.
+
+**Proved of every settlement,** with or without a list, and with the help of those checks:
 - No sponsor is billed above their cap.
 - The bills sum to the sponsors' total, and with the public's gifts to the total raised.
 - A pledge with a goal is only billed if that goal is met without it, and without anyone's match of it. The final amounts less its own bill still meet the goal. Nor can several pledges trigger one another in a circle.
-- The amount that triggered a pledge meets its goal, and is what the public gave, or the total that some of the other pledges in force raise without it.
+- The amount that triggered a pledge meets its goal, and is what the public gave, the donor count, or the total that some of the other pledges in force raise without it.
 - A group is only named as a runaway if its pledges are all uncapped matches that drive one another, their goals had been met, if only by money that's no longer billed, and no gifts were large enough to keep them then. That holds however little the other givers gave, so long as they gave something.
 - Whoever is named as a runaway is billed nothing, and gives nothing for others to match.
 - Every other pledge whose goal is met gives what it promised, rounded down to the cent, and nobody gives less in any other outcome that keeps those promises.
 - Settling never loops forever.
 
 **Proved of one more donation:**
-- Its figures are the differences from a settlement that has the donation in it, with a row for each bill that changes. The donation and those rows sum to the headline.
+- Its figures are the differences from a settlement that has the donation in it, from a new donor if it has a day. There's a row for each bill that changes. The donation and those rows sum to the headline.
 - It lowers no bill, and adds at least itself, unless it gets someone new named as a runaway.
 
 **Proved of what's printed,** by a run that exits with 0, other than for `--help`:
 - It begins with a paragraph for each sponsor, which opens with their name and their settled bill, to the cent.
-- If they have a goal and aren't a runaway, that paragraph has the amount that triggered them, or else the final amount and the least that would still meet the goal.
+- If they have a goal and aren't a runaway, that paragraph has the amount or donor count that triggered them, or else the final one and the least that would still meet the goal.
 
 **Only tested:**
-- That the solver's answers pass the checks, so that a settlement is always reached, that every runaway is named with its whole circle, and that a runaway's money starts no other at a higher goal. Random campaigns of up to four sponsors are compared with a brute-force model, and the runaways of those with up to twelve with a second model. A script runs a few with thousands.
-- The rest of what's printed: the promises, the arithmetic of each match, the runaways' names, the table of totals, and the forecast's text and notes. The whole report is compared with the brute-force model's. For up to twelve sponsors, the printed bills, totals and forecast are read back, added up, and compared with a second run.
-- Reading the campaign and the options. The proofs start from the campaign as it was read.
+- That the solver's answers pass the checks, so that a settlement is always reached, that every runaway is named with its whole circle, and that a runaway's money starts no other at a higher goal. Random campaigns of up to four sponsors are compared with a brute-force model, and the runaways of those with up to twelve with a second model. Each is tried with and without a list. A script runs a few with thousands.
+- The rest of what's printed: the promises, what each match leaves out, the arithmetic of each match, the runaways' names, the table of totals, and the forecast's text and notes. The whole report is compared with the brute-force model's. For up to twelve sponsors, the printed bills, totals and forecast are read back, added up, and compared with a second run.
+- Reading the campaign, the list and the options, which includes telling which rows are one donor's, refusing a donor who's a sponsor, and choosing the day of one more donation. The proofs start from the campaign as it was read.
 
 ## Speed
 
-There's no limit on amounts or sponsors. A mixed campaign of 10,000 sponsors took 0.2 seconds. Exact fractions grow long when many sponsors each match many others by name, and 100 who each named about 70 took 8 seconds. They also grow in one large web of names: 300 who each named two at random took under 0.1 seconds, but 1,000 took about a minute.
+There's no limit on amounts or sponsors. A mixed campaign of 10,000 sponsors took 0.2 seconds, and a list of 200,000 gifts with 50 sponsors took 1.3. Exact fractions grow long when many sponsors each match many others by name, and 100 who each named about 70 took 8 seconds. They also grow in one large web of names: 300 who each named two at random took under 0.1 seconds, but 1,000 took about a minute.

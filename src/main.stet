@@ -23,6 +23,10 @@ const default_donation: Money = Money.read("100") else panic("that's an amount")
 //   Birch: match 1/3 of public + Acme once public reaches 10,000
 //   Cedar: give 5,000 once total passes 30,000
 //
+// With --gifts, it can also have these:
+//   Dana: match 100% of public, dated 2026-12-01 to 2026-12-02, first 250 per donor, up to 5,000
+//   Elm: give 1,000 once donors reach 200
+//
 // Arguments:
 data Options {
   file: cli.FileOrDash?,  // the campaign, or else standard input

@@ -8,6 +8,9 @@ const library: Str = embed "../examples/library.txt"
 const library_report: Str = embed "../examples/library.out"
 const runaway: Str = embed "../examples/runaway.txt"
 const runaway_report: Str = embed "../examples/runaway.out"
+const tuesday: Str = embed "../examples/tuesday.txt"
+const tuesday_list: Str = embed "../examples/tuesday.csv"
+const tuesday_report: Str = embed "../examples/tuesday.out"
 
 fn with_tool(scene: fn()) {
   scenarios.run(main, autostart: false, files: [("library.txt", library)], scene)
@@ -18,6 +21,7 @@ test "the examples, from a file and from standard input" with scenarios {
     expect run_command("library.txt") == CommandResult { stdout: library_report }
     expect run_command("", input: runaway) == CommandResult { stdout: runaway_report }
     expect run_command("-", input: runaway) == CommandResult { stdout: runaway_report }
+    expect run_with_list(tuesday, tuesday_list) == CommandResult { stdout: tuesday_report }
   })
 }
 
