@@ -1,8 +1,7 @@
 # Notes
 
 ## Open questions
-- **Is a row of 0 a gift?** It's taken as one. So it can be the list's latest date, and a list of only such rows needs no `--on`. Its donor still can't have a sponsor's name.
-- **Is a list that isn't UTF-8 bad, or unreadable?** It's a mistake in the list, as it is in a campaign, so it exits with 1 and gives the line. So does an empty file, which has no header.
+- **What if the next step is above a sponsor's cap?** Rounding up would break rule 1, so it stops at the cap. With `up to 650, in steps of 100`, 617.00 is billed as 650.00, though that's no multiple of 100, and the report says that rounding up adds 33.00. Should such a cap be refused instead?
 
 ## Rules that must always hold
 1. No sponsor is billed above their cap.
@@ -13,6 +12,7 @@
 6. What one more donation is said to add is what it would really add.
 7. No match covers a gift outside its dates, or more of one donor's money than its limit, however that donor's gifts are split or ordered.
 8. For each match of the public, what it covers and what it leaves out sum to the public's gifts.
+9. Rounding up never lowers a bill, and adds less than one step to it.
 
 ## Other rules
 - The order of the lines never changes a bill, and nor does a goal that the public's gifts meet alone.
@@ -22,10 +22,15 @@
 - A circle of pledges that no money reaches, not even a runaway's, gives nothing, and isn't called a runaway. One that only a runaway's money reaches is named, if its goals are met.
 - Money that a match leaves out doesn't reach it, so it starts no runaway there.
 - Once its goal is met, a match covers all the gifts from its sources, and not just those above the goal.
+- A match in steps is rounded down to the cent before it's rounded up, so part of a cent never costs a whole step.
+- Nobody matches what rounding up adds, but totals, other pledges' goals and one more donation count it.
+- One more donation says that a match "reaches its cap" when its bill does, even if only by rounding up.
 - The extra donation is 100 unless `--donation` says otherwise. A donation of 0 adds no donor to the count.
 - A line that starts with `#` is a comment, even `#1 Auto: give 5`.
 - No sponsor can be named `public` or `others`, match themselves or list a source twice.
 - A line ends with LF or CR LF. Any other line break with text on both sides, such as a lone CR, is refused, even in a comment.
 - Control characters in a name are printed as U+FFFD.
+- A row of 0 is a gift. So it can be the list's latest date, and a list of only such rows needs no `--on`. Its donor still can't have a sponsor's name.
+- A list that's an empty file, or isn't UTF-8, exits with 1 and gives the line.
 - Each row of a list has as many cells as its header, so an amount with a comma has to be quoted. A line of only spaces is blank, but one of only commas is a bad row, and so is one with a quote inside an unquoted cell.
 - A donor's name is blank if it has nothing that can be seen. A donor may be named `public` or `others`.
