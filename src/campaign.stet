@@ -3,7 +3,7 @@
 import big { Nat }
 import ./coverage { Coverage, Scope }
 import ./giving { Giving }
-import ./money { Money }
+import ./money { Money, Step }
 import ./ratio { Ratio }
 
 // A list can be long, so it's added up just once.
@@ -26,7 +26,13 @@ pub data Pledge { sponsor: Text, gift: Gift, goal: Goal? }
 
 pub type Gift = lump(Money) | matching(Match)
 
-pub data Match { rate: Rate, sources: Sources, scope: Scope? = none, cap: Money? }
+pub data Match {
+  rate: Rate,
+  sources: Sources,
+  scope: Scope? = none,
+  cap: Money?,
+  step: Step? = none,
+}
 
 // `text` is the rate as the sponsor wrote it, such as 50% or 1/3.
 pub data Rate { value: Ratio, text: Text }
@@ -106,4 +112,17 @@ pub fn Pledge.cap(self) -> Money? {
     :lump(amount) => amount
     :matching(terms) => terms.cap
   }
+}
+
+pub fn Pledge.step(self) -> Step? {
+  :matching(terms) = @gift else return none
+  terms.step
+}
+
+// The bill for a gift that's within the cap. It goes up to the next step, or to the cap if that
+// comes first.
+pub fn Pledge.bill(self, take gift: Money) -> Money {
+  step = @step() else return gift
+  raised = gift.round_up(step)
+  if @cap() is some(cap) and cap.is_below(raised) { cap } else { raised }
 }

@@ -5,6 +5,9 @@ import ./ratio { Ratio }
 
 pub data Money { cents: Nat }
 
+// What an amount can be rounded to a multiple of.
+pub type Step = Money where not it.is_zero()
+
 pub spec fn Money.value(self) -> Int { @cents.value() }
 
 pub fn Money.zero() -> Money { Money { cents: Nat.zero() } }
@@ -21,6 +24,12 @@ pub fn Money.distance(self, other: Money) -> Money {
     else other.cents.checked_sub(@cents)
     else panic("one of two numbers is at least the other")
   Money { cents }
+}
+
+pub fn Money.round_up(self, step: Step) -> Money {
+  division = @cents.div_rem(step.cents) else panic("a step is never zero")
+  if division.remainder.is_zero() { return self }
+  Money { cents: division.quotient.mul(step.cents) }.add(step)
 }
 
 pub Money is Shown {

@@ -39,6 +39,12 @@ test "a distance is the same in both directions" {
   expect cents(12).distance(cents(5)) == cents(7)
 }
 
+test "an amount is raised to the next multiple of a step, unless it's one already" {
+  (amount, raised) = each((0, 0), (1, 1_250), (1_249, 1_250), (1_250, 1_250), (1_251, 2_500))
+  expect cents(amount).round_up(cents(1_250)) == cents(raised)
+  expect cents(amount).round_up(cents(1)) == cents(amount)
+}
+
 test "part of a cent is shown, and never rounded up" {
   expect exact_text(fraction(150_000)) == "1,500.00"
   expect exact_text(fraction(1, 2)) == "0.0050"

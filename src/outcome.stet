@@ -10,23 +10,25 @@ import ./promises { is_goal_met }
 pub type Outcome {
   pub readonly in_force: List<Bool>,
   pub readonly gifts: Gifts,
-  // Each gift rounded down, so that nobody pays even part of a cent more than they promised.
+  // Each gift rounded down, so that nobody pays even part of a cent more than they promised, and
+  // then up, if they promised to pay in steps.
   pub readonly bills: List<Money>,
   pub readonly public: Money,
   pub readonly sponsors_total: Money,
   pub readonly total: Money,
 }
   claim @bills.size == @gifts.by_sponsor.size
-  claim every sponsor, bill in @bills { bill.value() == @gifts.plan().whole_cents(sponsor) }
   // The bills sum to the announced totals.
   claim @sponsors_total.value() == @bills.sum(bill => bill.value())
   claim @total.value() == @public.value() + @sponsors_total.value()
 
 // The gifts are exactly what the pledges in force promise, and are the lowest that keep them.
+// Each bill is its gift, rounded as its pledge says.
 pub spec fn Outcome.follows_from(self, campaign: Campaign) -> Bool {
   @public == campaign.public
     and @gifts.plan().is_consistent(campaign, @in_force)
     and @gifts.plan().is_lowest(campaign, @in_force)
+    and every sponsor, bill in @bills { bill.value() == @gifts.plan().bill(campaign, sponsor) }
 }
 
 // The pledges in force mustn't have a runaway among them.
@@ -39,17 +41,18 @@ pub fn Outcome.new(campaign: Campaign, in_force: [Bool]) -> Outcome {
     panic("the solver's gifts are wrong")
   }
 
-  Outcome.of_gifts(in_force, campaign.public, gifts)
+  Outcome.of_gifts(campaign, in_force, gifts)
 }
 
-fn Outcome.of_gifts(in_force: [Bool], public: Money, take gifts: Gifts) -> Outcome {
+fn Outcome.of_gifts(campaign: Campaign, in_force: [Bool], take gifts: Gifts) -> Outcome {
   var bills = List<Money>(), sponsors_total = Money.zero()
   for sponsor in 0..gifts.by_sponsor.size {
-    bill = gifts.rounded_down(sponsor)
+    bill = campaign.pledges[sponsor].bill(gifts.rounded_down(sponsor))
     sponsors_total = sponsors_total.add(bill)
     bills.push(bill)
   }
 
+  public = campaign.public
   total = public.add(sponsors_total)
   Outcome { in_force, gifts, bills, public, sponsors_total, total }
 }

@@ -8,7 +8,7 @@ import ./campaign { Campaign, Comparison, Gift, Goal, Match, Measure, Pledge, Ra
 import ./coverage { Dates, Scope }
 import ./donor_list { read_donors }
 import ./giving { Giving }
-import ./money { Money, is_well_grouped }
+import ./money { Money, Step, is_well_grouped }
 import ./names { name_key, tidy_name }
 import ./ratio { Ratio }
 
@@ -143,7 +143,23 @@ fn read_gift(edit line: Scanner, sponsor: Str, roster: Roster) -> Gift {
 
   _ = line.eat_token(",")
   cap: Money? = if eat_phrase(edit line, "up to") { read_amount(edit line) } else { none }
-  :matching(Match { rate, sources, scope, cap })
+  :matching(Match { rate, sources, scope, cap, step: read_step(edit line) })
+}
+
+// Returns none unless steps come next, after a comma. That comma may have been read already.
+fn read_step(edit line: Scanner) -> Step? {
+  phrase = "in steps of"
+  is_after_comma = line.text_since(0).trim_end().ends_with(",")
+  has_step = if is_after_comma {
+    eat_phrase(edit line, phrase)
+  } else {
+    eat_term(edit line, phrase)
+  }
+
+  if not has_step { return none }
+
+  start = token_start(edit line)
+  Step.of(read_amount(edit line)) else fail line.error_at(start, "a step has to be more than zero")
 }
 
 // Returns none if no term comes next.
@@ -154,10 +170,10 @@ fn read_scope(edit line: Scanner) -> Scope? {
   Scope { dates, limit }
 }
 
-// Consumes a comma and the word, if both come next.
-fn eat_term(edit line: Scanner, word: Str) -> Bool {
+// Consumes a comma and the phrase, if both come next.
+fn eat_term(edit line: Scanner, phrase: Str) -> Bool {
   var ahead = line
-  if not ahead.eat_token(",") or not eat_phrase(edit ahead, word) { return false }
+  if not ahead.eat_token(",") or not eat_phrase(edit ahead, phrase) { return false }
   line = ahead
   true
 }

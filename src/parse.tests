@@ -222,3 +222,49 @@ test "only a match of the public can have terms" {
   expect complaint("B: give 1\nA: match 5% of B, first 9 per donor", no_gifts)
     == "2:17: only a match of the public can have dates or a limit per donor"
 }
+
+test "a match may have steps, after its other clauses and before its goal" {
+  terms = each("", ", dated 2026-12-01 to 2026-12-02", ", first 9 per donor")
+  start = "A: match 5% of others{terms}{each("", " up to 5,000", ", up to 5")}"
+  goal = each("", " once total reaches 5", ", once total reaches 5")
+  text = "{start}{each(", ", ",", " ,\t")}in steps of 1,012.50{goal}"
+
+  var expected = read_campaign("{start}{goal}", no_gifts).pledges[0]
+  if edit expected.gift is :matching(plain) { plain.step = cents(101_250) }
+  expect read_campaign(text, no_gifts).pledges == [expected]
+  if terms.is_empty() { expect read_campaign(text).pledges == [expected] }
+}
+
+test "a step is an amount above zero" {
+  start = "A: match 5% of others, in steps of"
+  expect complaint("{start} {each("0", "0.00")}") == "1:36: a step has to be more than zero"
+  expect complaint("{start} {each("", "-5", "0.001", "12,50", "ten")}")
+    == "1:36: expected an amount, such as 25 or 1,250.50"
+}
+
+test "steps are refused without their comma, out of place, or on a lump sum" {
+  start = "A: match 5% of others"
+  expect complaint("{start} in steps of 9") == "1:16: no sponsor is named 'others in steps of 9'"
+
+  misplaced = each(
+    "{start} up to 5,000 in steps of 9",
+    "{start}, up to 5 in steps of 9",
+    "{start}, first 9 per donor in steps of 9",
+    "A: match 5% of \"B,\" in steps of 9\nB,: give 1",
+    "{start},, in steps of 9",
+    "{start} up to 5, , in steps of 9",
+    "{start}, in steps 9",
+    "{start}, in steps of 9k",
+    "{start}, in steps of 9, up to 5",
+    "{start}, in steps of 9, first 9 per donor",
+    "{start}, in steps of 9, in steps of 9",
+    "{start} once total reaches 5, in steps of 9",
+    "A: give 5, in steps of 9",
+  )
+  expect complaint(misplaced, no_gifts).contains("expected the end of the line")
+}
+
+test "a name that has the words for steps needs no quotes" {
+  terms = first_match("A: match 5% of Walk in steps of 10\nWalk in steps of 10: give 1")
+  expect terms.sources == :named(false, [1]) and terms.step is none
+}

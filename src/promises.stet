@@ -10,8 +10,21 @@ pub spec fn Plan.whole_cents(self, sponsor: Int) -> Int {
   if @parts_per_cent > 0 { @gift(sponsor) / @parts_per_cent } else { 0 }
 }
 
-pub spec fn Plan.billed_cents(self) -> Int {
-  range_list(0, @gifts.size).sum(sponsor => @whole_cents(sponsor))
+// The least multiple of the pledge's step that covers these cents, or its cap if that's less.
+pub spec fn in_steps(pledge: Pledge, cents: Int) -> Int {
+  :matching(terms) = pledge.gift else return cents
+  step = terms.step else return cents
+  multiple = cents.ceil_div(step.value()) * step.value()
+  if terms.cap is some(cap) { min(multiple, cap.value()) } else { multiple }
+}
+
+pub spec fn Plan.bill(self, campaign: Campaign, sponsor: Int) -> Int {
+  pledge = campaign.pledges.get(sponsor) else return 0
+  in_steps(pledge, @whole_cents(sponsor))
+}
+
+pub spec fn Plan.billed_cents(self, campaign: Campaign) -> Int {
+  range_list(0, @gifts.size).sum(sponsor => @bill(campaign, sponsor))
 }
 
 pub spec fn matches_public(sources: Sources) -> Bool { sources is :others | :named(true, _) }

@@ -291,7 +291,7 @@ pub spec fn Settlement.names_no_more_than(self, other: Settlement) -> Bool {
 spec fn honors_every_promise(plan: Plan, campaign: Campaign, runaways: [List<Size>]) -> Bool {
   public = campaign.public.value()
   plan.is_well_formed(campaign) and every sponsor, pledge in campaign.pledges {
-    if is_goal_met(campaign, pledge, public + plan.billed_cents())
+    if is_goal_met(campaign, pledge, public + plan.billed_cents(campaign))
         and not is_among(runaways, sponsor) {
       plan.gives_enough(campaign, sponsor)
     }

@@ -207,3 +207,41 @@ test "money that a match leaves out starts no runaway there, but a sponsor's doe
   expect settled("{pair}\nC: give 1 once donors reach 2", ann_and_bo)
     == "A 0.00; B 0.00; C 1.00; total 101.00; runaway A+B"
 }
+
+test "a bill is worked out to the cent before it's raised to a step" {
+  pledge = "A: match 1/3 of public, in steps of 100"
+  expect settled("public: 0.02\n{pledge}") == "A 0.00; total 0.02"
+  expect settled("public: 300.02\n{pledge}") == "A 100.00; total 400.02"
+  expect settled("public: 300.03\n{pledge}") == "A 200.00; total 500.03"
+}
+
+test "rounding up stops at the cap" {
+  (cap, bill) = each((0, 0), (610, 610), (617, 617), (650, 650), (700, 700), (710, 700))
+  expect settled("public: 1,234\nA: match 50% of public up to {cap}, in steps of 100")
+    .starts_with("A {bill}.00;")
+}
+
+test "what rounding up adds is matched by nobody, but counts toward their goals" {
+  expect settled("""
+    public: 10
+    A: match 10% of public, in steps of 100
+    B: match 100% of A
+    C: give 5 once total reaches 111
+    """)
+    == "A 100.00; B 1.00; C 5.00; total 116.00"
+}
+
+test "a pledge can't round itself up to its own goal" {
+  expect settled("public: 10\nA: match 10% of public, in steps of 100 once total reaches 50")
+    == "A 0.00; total 10.00"
+}
+
+test "rounding up can meet the goal of a runaway, whose own steps add nothing" {
+  expect settled("""
+    public: 10
+    Round: match 10% of public, in steps of 100
+    A: match 100% of public + B, in steps of 7
+    B: match 100% of A, in steps of 7 once total reaches 110
+    """)
+    == "Round 100.00; A 0.00; B 0.00; total 110.00; runaway A+B"
+}

@@ -60,7 +60,7 @@ pub proof fn more_public_money_lowers_no_bill(
   if high.names_no_more_than(low) {
     lower = low.outcome.gifts.plan()
     higher = high.outcome.gifts.plan()
-    prove higher.billed_cents() == high.outcome.sponsors_total.value()
+    prove higher.billed_cents(poorer) == high.outcome.sponsors_total.value()
     prove every sponsor in 0..poorer.pledges.size {
       if higher.gives_enough(richer, sponsor) { higher.gives_enough(poorer, sponsor) }
     }
