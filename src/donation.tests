@@ -14,6 +14,14 @@ test "a donation is only matched as far as the cap" {
     """
 }
 
+test "a donation can round a bill up to its cap" {
+  expect forecast_of_ten("public: 95\nA: match 100% of others up to 150, in steps of 100") == """
+    One more public donation of 10.00 would add 60.00, for a total of 255.00:
+      The donation  +10.00
+      A             +50.00  reaches its cap
+    """
+}
+
 test "a donation that meets a goal brings in the lump sum, and the match of that too" {
   campaign = "A: match 50% of others\nB: give 100 once total reaches 15"
   expect forecast_of_ten(campaign) == """

@@ -106,11 +106,11 @@ fn paragraph(campaign: Campaign, settlement: Settlement, sponsor: Size) -> Text 
     return heading + "  Left unbilled, as part of a runaway named below.\n\n"
   }
 
-  gifts = settlement.outcome.gifts
-  if pledge.goal is none { return heading + working(campaign, gifts, sponsor) + "\n" }
+  outcome = settlement.outcome
+  if pledge.goal is none { return heading + working(campaign, outcome, sponsor) + "\n" }
 
   line = goal_line(campaign, settlement, sponsor)
-  rest = if settlement.is_triggered(sponsor) { working(campaign, gifts, sponsor) } else { "" }
+  rest = if settlement.is_triggered(sponsor) { working(campaign, outcome, sponsor) } else { "" }
   "{heading}  {line}\n{rest}\n"
 }
 
@@ -132,6 +132,7 @@ fn promise(campaign: Campaign, pledge: Pledge) -> Text {
       if terms.scope?.dates is some(dates) { clauses.push("dated {dates.first} to {dates.last}") }
       if terms.scope?.limit is some(limit) { clauses.push("first {limit} per donor") }
       clauses.push(if terms.cap is some(cap) { "up to {cap}" } else { "with no cap" })
+      if terms.step is some(step) { clauses.push("in steps of {step}") }
     }
   }
 
@@ -191,13 +192,22 @@ fn goal_line(campaign: Campaign, settlement: Settlement, sponsor: Size) -> Text 
 }
 
 // The lines that show how a match was worked out. A lump sum has none.
-fn working(campaign: Campaign, gifts: Gifts, sponsor: Size) -> Text {
+fn working(campaign: Campaign, outcome: Outcome, sponsor: Size) -> Text {
   :matching(terms) = campaign.pledges[sponsor].gift else return ""
+  gifts = outcome.gifts
   covered = campaign.covered(sponsor)
   matched = gifts.in_cents(gifts.matched(covered, sponsor, terms.sources))
   left_out(campaign.coverages[sponsor])
     + "  It matches {join_with_and(matched_gifts(campaign, gifts, terms.sources, covered, matched))}.\n"
     + "  {arithmetic(terms, matched)}\n"
+    + rounding(terms, outcome, sponsor)
+}
+
+// The line on what rounding up adds to the bill, or nothing if it adds nothing.
+fn rounding(terms: Match, outcome: Outcome, sponsor: Size) -> Text {
+  step = terms.step else return ""
+  added = outcome.bills[sponsor].distance(outcome.gifts.rounded_down(sponsor))
+  if added.is_zero() { "" } else { "  Rounding up in steps of {step} adds {added}.\n" }
 }
 
 // The line on the public's money that a match doesn't cover, or nothing if it covers all of it.
