@@ -8,9 +8,23 @@ import ./worlds { World, for_each_world, random_world, total_cents }
 pub data Fractions { numerators: List<Int>, denominator: Int }
 
 // A sponsor's trigger is the amount that met their goal.
-pub data Expected { gifts: Fractions, triggers: List<Int?>, runaways: List<List<Int>> }
+pub data Expected {
+  gifts: Fractions,
+  bills: List<Int>,
+  triggers: List<Int?>,
+  runaways: List<List<Int>>,
+}
 
-pub fn Fractions.bills(self) -> List<Int> { @numerators.map(numerator => numerator / @denominator) }
+// Counts up in steps until the gift's whole cents are covered, and never bills more than a cap.
+fn World.bills(self, gifts: Fractions) -> List<Int> {
+  @everyone().map(i => {
+    owed = gifts.numerators[i] / gifts.denominator
+    step = @promises[i].step else return owed
+    var bill = 0
+    while bill < owed { bill += step }
+    min(bill, @promises[i].cap else bill)
+  })
+}
 
 type Stance = nothing | whole_cap | exact_share
 
@@ -122,7 +136,8 @@ fn expected_from(world: World, levels: [Int]) -> Expected {
   var triggers: List<Int?> = List.filled(world.promises.size, none)
   loop {
     gifts = world.lowest_gifts(active) else panic("the runaways are left out")
-    total = world.public() + gifts.bills().sum()
+    bills = world.bills(gifts)
+    total = world.public() + bills.sum()
     if levels[1..].any(
       level => level <= total and world.runaways(world.met_by(level)) != runaways
     ) {
@@ -130,7 +145,7 @@ fn expected_from(world: World, levels: [Int]) -> Expected {
     }
 
     next = billable.filter(i => world.is_target_met(i, total))
-    if next == active { return Expected { gifts, triggers, runaways } }
+    if next == active { return Expected { gifts, bills, triggers, runaways } }
     for i in next {
       if not active.has(i) and world.promises[i].target is some(target) {
         triggers[i] = world.progress(target, total)
@@ -145,8 +160,8 @@ test "the bills, the total and the runaways are the model's" (seed: u32) {
   for_each_world(seed, random_world, world => {
     expected = expected_of(world)
     settlement = world.settled()
-    expect settlement.outcome.bills == expected.gifts.bills().map(bill => cents(bill))
-    expect total_cents(settlement.outcome) == world.public() + expected.gifts.bills().sum()
+    expect settlement.outcome.bills == expected.bills.map(bill => cents(bill))
+    expect total_cents(settlement.outcome) == world.public() + expected.bills.sum()
     expect settlement.runaways.map(group => group.map(i => Int(i))) == expected.runaways
   })
 }
@@ -190,4 +205,22 @@ test "the lists often leave money out, meet a donor goal, or keep a circle from 
     for edit promise in unlimited.promises { (promise.days, promise.limit) = (none, none) }
     world.settled().runaways.size < unlimited.settled().runaways.size
   }) >= 5
+}
+
+test "the steps often raise a bill, stop at a cap, or meet a goal" {
+  var rng = random.new(1), raised = 0, stopped = 0, triggered = 0
+  for _ in 0..500 {
+    plain = random_world(edit rng)
+    world = plain.with_steps(edit rng)
+    (before, after) = (expected_of(plain), expected_of(world))
+    for i, bill in after.bills {
+      if before.triggers[i] is none and after.triggers[i] is not none { triggered += 1 }
+      step = world.promises[i].step else continue
+      if after.gifts == before.gifts and bill > before.bills[i] {
+        if bill % step == 0 { raised += 1 } else { stopped += 1 }
+      }
+    }
+  }
+
+  expect raised >= 100 and stopped >= 10 and triggered >= 10
 }

@@ -18,14 +18,14 @@ pub fn expected_report(world: World, donation: Int, on: Int) -> List<Text> {
 
   lines += [
     "Public gifts {amount(world.public())}",
-    "Sponsors' bills {amount(expected.gifts.bills().sum())}",
+    "Sponsors' bills {amount(expected.bills.sum())}",
     "Total raised {amount(total(world, expected))}",
     "",
   ]
   lines + forecast(world, expected, donation, on)
 }
 
-fn total(world: World, expected: Expected) -> Int { world.public() + expected.gifts.bills().sum() }
+fn total(world: World, expected: Expected) -> Int { world.public() + expected.bills.sum() }
 
 fn is_named(expected: Expected, i: Int) -> Bool { expected.runaways.any(group => group.has(i)) }
 
@@ -35,7 +35,7 @@ fn matches_others(promise: Promise) -> Bool {
 
 fn paragraph(world: World, expected: Expected, i: Int) -> List<Text> {
   heading: List<Text> = [
-    "S{i} owes {amount(expected.gifts.bills()[i])}",
+    "S{i} owes {amount(expected.bills[i])}",
     "Promised {promised(world, world.promises[i])}.",
   ]
   heading + reasons(world, expected, i) + [""]
@@ -58,7 +58,7 @@ fn promised(world: World, promise: Promise) -> Text {
   if promise.has_public { names.insert(0, "the public") }
   whose = if matches_others(promise) { "everyone else" } else { listed(names) }
   limit = promise.cap.map(cap => "up to {amount(cap)}") else "with no cap"
-  "{sixths}/6 of gifts from {whose}{promise.terms_text()}, {limit}{goal}"
+  "{sixths}/6 of gifts from {whose}{promise.terms_text()}, {limit}{promise.step_text()}{goal}"
 }
 
 fn measure(target: Target) -> Text {
@@ -115,10 +115,16 @@ fn working(world: World, expected: Expected, i: Int) -> List<Text> {
     ""
   }
 
-  left_out(split) + [
+  var lines = left_out(split) + [
     "It matches {listed(parts)}.",
     "{sixths}/6 of {exact(base, over)} is {exact(sixths * base, 6 * over)}{ending}.",
   ]
+  added = expected.bills[i] - gifts[i] / over
+  if promise.step is some(step) and added > 0 {
+    lines.push("Rounding up in steps of {amount(step)} adds {amount(added)}.")
+  }
+
+  lines
 }
 
 fn left_out(split: Split) -> List<Text> {
@@ -141,7 +147,7 @@ fn forecast(world: World, before: Expected, donation: Int, on: Int) -> List<Text
     "The donation +{amount(donation)}",
   ]
   for i in world.everyone() {
-    change = after.gifts.bills()[i] - before.gifts.bills()[i]
+    change = after.bills[i] - before.bills[i]
     note = news(world, before, after, i)
     if change != 0 or not note.is_empty() {
       lines.push("S{i} {if change < 0 { "-" } else { "+" }}{amount(change.abs())}{note}")
@@ -158,8 +164,8 @@ fn news(world: World, before: Expected, after: Expected, i: Int) -> Text {
     (none, some(_)) => " is triggered"
     (some(_), none) => " is no longer triggered"
     else => {
-      bill = after.gifts.bills()[i]
-      is_newly_capped = bill > before.gifts.bills()[i] and world.promises[i].cap == bill
+      bill = after.bills[i]
+      is_newly_capped = bill > before.bills[i] and world.promises[i].cap == bill
       if is_newly_capped { " reaches its cap" } else { "" }
     }
   }

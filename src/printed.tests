@@ -19,7 +19,14 @@ fn figure_after(text: Str, phrase: Str) -> Int? {
   read_cents(try rest.words().first())
 }
 
-data Statement { bills: List<Int>, triggers: List<Int?>, public: Int, billed: Int, total: Int }
+data Statement {
+  bills: List<Int>,
+  roundings: List<Int?>,
+  triggers: List<Int?>,
+  public: Int,
+  billed: Int,
+  total: Int,
+}
 
 fn read_statement(campaign: Campaign) -> Statement {
   text = report.statement(campaign, settle(campaign))
@@ -30,6 +37,7 @@ fn read_statement(campaign: Campaign) -> Statement {
 
   Statement {
     bills: paragraphs.map(paragraph => figure_after(paragraph, " owes ") else panic("it's there")),
+    roundings: paragraphs.map(paragraph => figure_after(paragraph, " adds ")),
     triggers: paragraphs.map(paragraph => {
       figure_after(paragraph, " got to ")
         else figure_after(paragraph, "Triggered: the donor count is")
@@ -54,6 +62,24 @@ test "the printed bills keep their caps and goals, and sum to the printed totals
         expect world.is_target_met(i, trigger) and trigger <= printed.total - bill
       } else {
         expect bill == 0 or world.promises[i].target is none
+      }
+    }
+  })
+}
+
+test "steps that meet no new goal add just what's printed, which is less than a step" (seed: u32) {
+  for_each_world(seed, large_world, world => {
+    var plain = copy world
+    for edit promise in plain.promises { promise.step = none }
+    if plain == world { return }
+    (before, after) = (statement_of(plain), statement_of(world))
+    if world.met_by(before.total) != world.met_by(after.total) { return }
+    if plain.settled().runaways != world.settled().runaways { return }
+
+    for i, promise in world.promises {
+      expect after.bills[i] == before.bills[i] + (after.roundings[i] else 0)
+      if after.roundings[i] is some(added) {
+        expect promise.step is some(step) and 0 < added < step
       }
     }
   })

@@ -14,6 +14,7 @@ pub data Promise {
   days: (Int, Int)? = none,
   limit: Int? = none,
   cap: Int?,
+  step: Int? = none,
   target: Target?,
 }
 
@@ -173,6 +174,19 @@ pub fn World.with_list(self, edit rng: random.Rng) -> World {
   listed
 }
 
+// Gives most of the matches a step, which seldom divides their cap. Some are large enough to meet
+// a goal by themselves.
+pub fn World.with_steps(self, edit rng: random.Rng) -> World {
+  var stepped = copy self
+  for edit promise in stepped.promises {
+    if promise.sixths is not none and rng.below(4) > 0 {
+      promise.step = 1 + rng.below(if rng.below(3) == 0 { 5 } else { 30 })
+    }
+  }
+
+  stepped
+}
+
 // Multiplies every amount, so that they can run to thousands.
 pub fn World.scaled(self, factor: Int) -> World {
   var scaled = copy self
@@ -180,6 +194,7 @@ pub fn World.scaled(self, factor: Int) -> World {
   scaled.list = @list.map(rows => rows.map(row => Row { ..row, amount: row.amount * factor }))
   for edit promise in scaled.promises {
     promise.cap = promise.cap.map(cap => cap * factor)
+    promise.step = promise.step.map(step => step * factor)
     promise.limit = promise.limit.map(limit => limit * factor)
     if edit promise.target is some(target) and target.counted is not :donors {
       target.amount *= factor
@@ -198,8 +213,11 @@ fn Promise.gift_text(self) -> Text {
   }
 
   whose = if sources.size == @matches.size { "others" } else { sources.join(" + ") }
-  "match {sixths}/6 of {whose}{@terms_text()}" + if cap.is_empty() { "" } else { " up to {cap}" }
+  up_to = if cap.is_empty() { "" } else { " up to {cap}" }
+  "match {sixths}/6 of {whose}{@terms_text()}{up_to}{@step_text()}"
 }
+
+pub fn Promise.step_text(self) -> Text { @step.map(step => ", in steps of {cents(step)}") else "" }
 
 pub fn Promise.terms_text(self) -> Text {
   dates = if @days is some((first, last)) { ", dated {day(first)} to {day(last)}" } else { "" }
@@ -245,12 +263,14 @@ pub fn total_cents(outcome: Outcome) -> Int {
 
 const worlds_per_seed = 10
 
-// Checks each world as it was drawn, and again with a list.
+// Checks each world as it was drawn, again with a list, and then one of those two with steps.
 pub fn for_each_world(seed: u32, draw: fn(edit random.Rng) -> World, check: fn(World)) {
   var rng = random.new(seed)
-  for _ in 0..worlds_per_seed {
+  for round in 0..worlds_per_seed {
     world = draw(edit rng)
+    listed = world.with_list(edit rng)
     check(world)
-    check(world.with_list(edit rng))
+    check(listed)
+    check((if round % 2 == 0 { world } else { listed }).with_steps(edit rng))
   }
 }
