@@ -4,6 +4,7 @@ import big { Nat }
 import ./coverage { Coverage, Scope }
 import ./giving { Giving }
 import ./money { Money, Step }
+import ./promises { in_steps }
 import ./ratio { Ratio }
 
 // A list can be long, so it's added up just once.
@@ -122,6 +123,8 @@ pub fn Pledge.step(self) -> Step? {
 // The bill for a gift that's within the cap. It goes up to the next step, or to the cap if that
 // comes first.
 pub fn Pledge.bill(self, take gift: Money) -> Money {
+  claim result.value() == in_steps(self, gift.value())
+
   step = @step() else return gift
   raised = gift.round_up(step)
   if @cap() is some(cap) and cap.is_below(raised) { cap } else { raised }

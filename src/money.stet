@@ -27,6 +27,8 @@ pub fn Money.distance(self, other: Money) -> Money {
 }
 
 pub fn Money.round_up(self, step: Step) -> Money {
+  claim result.value() == @value().ceil_div(step.value()) * step.value()
+
   division = @cents.div_rem(step.cents) else panic("a step is never zero")
   if division.remainder.is_zero() { return self }
   Money { cents: division.quotient.mul(step.cents) }.add(step)

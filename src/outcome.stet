@@ -45,6 +45,9 @@ pub fn Outcome.new(campaign: Campaign, in_force: [Bool]) -> Outcome {
 }
 
 fn Outcome.of_gifts(campaign: Campaign, in_force: [Bool], take gifts: Gifts) -> Outcome {
+  claim result.in_force == in_force and result.gifts == gifts and result.public == campaign.public
+  claim every sponsor, bill in result.bills { bill.value() == gifts.plan().bill(campaign, sponsor) }
+
   var bills = List<Money>(), sponsors_total = Money.zero()
   for sponsor in 0..gifts.by_sponsor.size {
     bill = campaign.pledges[sponsor].bill(gifts.rounded_down(sponsor))

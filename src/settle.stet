@@ -1,11 +1,13 @@
 // Decides which pledges are in force, and so settles a campaign.
-part proofs/goals, proofs/ending
+part proofs/goals, proofs/ending, proofs/rounding
 
 import big { Nat }
-import ./campaign { Campaign }
+import ./campaign { Campaign, Pledge }
 import ./money { Money }
 import ./outcome { Outcome }
-import ./promises { Plan, covered_cents, goals_met_by, is_enough, is_goal_met, measured, runs_away }
+import ./promises {
+  Plan, covered_cents, goals_met_by, in_steps, is_enough, is_goal_met, measured, runs_away,
+}
 import ./runaways { Runaways, levels }
 
 pub data Settlement {
@@ -71,6 +73,17 @@ pub fn settle(campaign: Campaign) -> Settlement {
         result.outcome.bills[sponsor].value() <= cap.value()
       }
     }
+  }
+
+  // Rounding up never lowers a bill, and adds less than one step. With no steps, it adds nothing.
+  claim every sponsor, pledge in campaign.pledges {
+    is_fairly_rounded(
+      pledge,
+      result.outcome.gifts.plan().whole_cents(sponsor),
+      result.outcome.bills[sponsor].value(),
+    )
+  } by {
+    bill_is_fairly_rounded(campaign, result.outcome, sponsor)
   }
 
   // Whoever is named as a runaway is unbilled, and gives nothing for anyone to match.
@@ -190,6 +203,15 @@ fn is_among(groups: [List<Size>], sponsor: Size) -> Bool {
   claim result == any group in groups { group.has(sponsor) }
 
   groups.any(group => group.has(sponsor))
+}
+
+// A bill in steps is a multiple of the step or else the cap, and a multiple stays as it is.
+spec fn is_fairly_rounded(pledge: Pledge, cents: Int, bill: Int) -> Bool {
+  :matching(terms) = pledge.gift else return bill == cents
+  step = terms.step else return bill == cents
+  cents <= bill < cents + step.value()
+    and (bill % step.value() == 0 or (terms.cap is some(cap) and bill == cap.value()))
+    and (cents % step.value() != 0 or bill == cents)
 }
 
 // Each pledge in force had its goal met by the outcome of some of the other pledges in force.

@@ -26,14 +26,9 @@ proof fn more_pledges_lower_no_bill(campaign: Campaign, earlier: Outcome, later:
   high = later.gifts.plan()
   prove high.keeps_pledges(campaign, earlier.in_force)
   prove every sponsor in 0..earlier.bills.size {
-    low.whole_cents(sponsor) <= high.whole_cents(sponsor)
+    low.bill(campaign, sponsor) <= high.bill(campaign, sponsor)
   } by {
-    rounding_keeps_order(
-      low.gift(sponsor),
-      low.parts_per_cent,
-      high.gift(sponsor),
-      high.parts_per_cent,
-    )
+    bills_keep_order(campaign, low, high, sponsor)
   }
 }
 
@@ -60,6 +55,7 @@ pub proof fn more_public_money_lowers_no_bill(
   if high.names_no_more_than(low) {
     lower = low.outcome.gifts.plan()
     higher = high.outcome.gifts.plan()
+    first_bills_add_up(poorer, high.outcome, high.outcome.bills.size)
     prove higher.billed_cents(poorer) == high.outcome.sponsors_total.value()
     prove every sponsor in 0..poorer.pledges.size {
       if higher.gives_enough(richer, sponsor) { higher.gives_enough(poorer, sponsor) }
@@ -67,24 +63,11 @@ pub proof fn more_public_money_lowers_no_bill(
 
     prove honors_every_promise(higher, poorer, low.runaways)
     prove every sponsor in 0..low.outcome.bills.size {
-      lower.whole_cents(sponsor) <= higher.whole_cents(sponsor)
+      lower.bill(poorer, sponsor) <= higher.bill(poorer, sponsor)
     } by {
-      rounding_keeps_order(
-        lower.gift(sponsor),
-        lower.parts_per_cent,
-        higher.gift(sponsor),
-        higher.parts_per_cent,
-      )
+      bills_keep_order(poorer, lower, higher, sponsor)
     }
   }
-}
-
-proof fn rounding_keeps_order(a: Int, b: Int, c: Int, d: Int) {
-  require a >= 0 and b > 0 and c >= 0 and d > 0 and a * d <= c * b
-
-  claim a / b <= c / d
-
-  prove a / b * b * d <= a * d
 }
 
 proof fn goals_stay_met(campaign: Campaign, earlier: Outcome, in_force: [Bool]) {
@@ -138,21 +121,15 @@ proof fn triggered_pledges_bind_every_plan(
 
 proof fn first_bills_are_no_higher(campaign: Campaign, outcome: Outcome, other: Plan, count: Int) {
   require other.is_well_formed(campaign) and outcome.gifts.plan().is_at_most(other)
-  require 0 <= count <= outcome.bills.size
+  require outcome.follows_from(campaign) and 0 <= count <= outcome.bills.size
 
   claim outcome.bills[..count].sum(bill => bill.value())
-    <= range_list(0, count).sum(sponsor => other.whole_cents(sponsor))
+    <= range_list(0, count).sum(sponsor => other.bill(campaign, sponsor))
 
   if count > 0 {
     last = count - 1
     first_bills_are_no_higher(campaign, outcome, other, last)
-    plan = outcome.gifts.plan()
-    rounding_keeps_order(
-      plan.gift(last),
-      plan.parts_per_cent,
-      other.gift(last),
-      other.parts_per_cent,
-    )
+    bills_keep_order(campaign, outcome.gifts.plan(), other, last)
   }
 }
 

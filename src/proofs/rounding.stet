@@ -1,0 +1,60 @@
+// Why a larger gift never has a smaller bill, and why no bill is far above its gift.
+part of settle
+
+proof fn bills_keep_order(campaign: Campaign, low: Plan, high: Plan, sponsor: Int) {
+  require low.is_well_formed(campaign) and high.is_well_formed(campaign) and low.is_at_most(high)
+  require 0 <= sponsor < campaign.pledges.size
+
+  claim low.bill(campaign, sponsor) <= high.bill(campaign, sponsor)
+
+  rounding_keeps_order(
+    low.gift(sponsor),
+    low.parts_per_cent,
+    high.gift(sponsor),
+    high.parts_per_cent,
+  )
+  steps_keep_order(campaign.pledges[sponsor], low.whole_cents(sponsor), high.whole_cents(sponsor))
+}
+
+proof fn rounding_keeps_order(a: Int, b: Int, c: Int, d: Int) {
+  require a >= 0 and b > 0 and c >= 0 and d > 0 and a * d <= c * b
+
+  claim a / b <= c / d
+
+  prove a / b * b * d <= a * d
+}
+
+proof fn steps_keep_order(pledge: Pledge, less: Int, more: Int) {
+  require 0 <= less <= more
+
+  claim in_steps(pledge, less) <= in_steps(pledge, more)
+}
+
+proof fn first_bills_add_up(campaign: Campaign, outcome: Outcome, count: Int) {
+  require 0 <= count <= outcome.bills.size
+  require every sponsor, bill in outcome.bills {
+    bill.value() == outcome.gifts.plan().bill(campaign, sponsor)
+  }
+
+  claim outcome.bills[..count].sum(bill => bill.value())
+    == range_list(0, count).sum(sponsor => outcome.gifts.plan().bill(campaign, sponsor))
+
+  if count > 0 { first_bills_add_up(campaign, outcome, count - 1) }
+}
+
+proof fn bill_is_fairly_rounded(campaign: Campaign, outcome: Outcome, sponsor: Size) {
+  require outcome.follows_from(campaign) and sponsor < campaign.pledges.size
+
+  spec cents = outcome.gifts.plan().whole_cents(sponsor)
+  claim is_fairly_rounded(campaign.pledges[sponsor], cents, outcome.bills[sponsor].value())
+
+  steps_are_fair(campaign.pledges[sponsor], cents)
+}
+
+// Stopping at the cap can't lower a bill, since the gift is within that cap.
+proof fn steps_are_fair(pledge: Pledge, cents: Int) {
+  require cents >= 0
+  require if pledge.cap() is some(cap) { cents <= cap.value() }
+
+  claim is_fairly_rounded(pledge, cents, in_steps(pledge, cents))
+}
