@@ -13,7 +13,6 @@ proof fn bills_keep_order(campaign: Campaign, low: Plan, high: Plan, sponsor: In
     high.gift(sponsor),
     high.parts_per_cent,
   )
-  steps_keep_order(campaign.pledges[sponsor], low.whole_cents(sponsor), high.whole_cents(sponsor))
 }
 
 proof fn rounding_keeps_order(a: Int, b: Int, c: Int, d: Int) {
@@ -22,12 +21,6 @@ proof fn rounding_keeps_order(a: Int, b: Int, c: Int, d: Int) {
   claim a / b <= c / d
 
   prove a / b * b * d <= a * d
-}
-
-proof fn steps_keep_order(pledge: Pledge, less: Int, more: Int) {
-  require 0 <= less <= more
-
-  claim in_steps(pledge, less) <= in_steps(pledge, more)
 }
 
 proof fn first_bills_add_up(campaign: Campaign, outcome: Outcome, count: Int) {
