@@ -19,9 +19,21 @@ echo 'public: 10,000' > campaign
 for i in $(seq 5000); do echo "S$i: match 1/9999 of others up to 50"; done >> campaign
 expect_total 20,000.00
 
+# The same gifts of 2 are each rounded up to 3, and nobody matches that.
+echo 'public: 10,000' > campaign
+for i in $(seq 5000); do echo "S$i: match 1/9999 of others up to 50, in steps of 1.50"; done >> campaign
+expect_total 25,000.00
+
 # Each goal is only met once the one before it has been paid.
 echo 'public: 1' > campaign
 for i in $(seq 1000); do echo "S$i: give 1 once total reaches $i"; done >> campaign
+expect_total 1,001.00
+
+# The same goals are only met by rounding up, which stops at each cap.
+echo 'public: 1' > campaign
+for i in $(seq 1000); do
+  echo "S$i: match 1% of public up to 1, in steps of 5 once total reaches $i"
+done >> campaign
 expect_total 1,001.00
 
 # Each sponsor is only found to be below their cap once the one before them has been.
