@@ -50,7 +50,7 @@ It exits with 0 once it has printed a settlement, even one that names a runaway.
 |-|-|
 | `public: AMOUNT` | Gifts from the public. Several such lines add up. |
 | `NAME: give AMOUNT` | A lump sum. |
-| `NAME: match RATE of SOURCES` | A match. Add `up to AMOUNT` for a cap. |
+| `NAME: match RATE of SOURCES` | A match. Add `up to AMOUNT` for a cap, and `, in steps of AMOUNT` to round its bill up. |
 | `# ...` | A comment, on a line of its own. |
 
 - An AMOUNT is written as `25` or `1,250.50`, with no currency sign, and a RATE as `50%`, `12.5%` or `1/3`.
@@ -58,9 +58,17 @@ It exits with 0 once it has printed a settlement, even one that names a runaway.
 - A pledge may end with a goal, as in `once total reaches 500`. It measures the `total` or just the `public`. A tie `reaches` a goal, and it takes a cent more before it `passes`.
 - Each sponsor makes one pledge. Names ignore case, invisible characters and the kind or number of spaces between words. Put a name in double quotes if it starts with `#`, or has a colon, a comma, a plus, `up to` or `once`.
 
-Each bill is its exact amount rounded down to the cent. Matches are worked out on the exact amounts, while totals and goals count the cents that are really billed.
+Each bill is its exact amount rounded down to the cent, and then up if it has steps. Matches are worked out on the exact amounts, while totals and goals count the cents that are really billed.
 
 A *runaway* is a group of uncapped pledges that would drive each other up forever. It's named, and the campaign is settled as if those pledges had never been made.
+
+## Rounding a bill up
+
+    Acme: match 1/3 of others up to 5,000, in steps of 100 once public reaches 500
+
+- Any match may have steps. They always follow a comma, and come last, but before any goal. A step may have cents. One of zero is refused, and so are steps on a lump sum.
+- The bill is worked out to the cent, and then raised to the next multiple of the step, so 617.00 becomes 700.00. A multiple stays, and so does zero. The report says what that adds.
+- Rounding up stops at the cap. With `up to 650`, that 617.00 becomes 650.00.
 
 ## Matching gifts from a donor list
 
@@ -89,13 +97,14 @@ Each row is a public gift, on top of any `public:` lines. Donors' names compare 
 - The donor count is the number of donors who gave more than zero.
 
 **Proved of every settlement,** with or without a list, and with the help of those checks:
-- No sponsor is billed above their cap.
+- No sponsor is billed above their cap, even by rounding up.
+- Rounding up never lowers a bill, and adds less than one step to it. The bill is the least multiple of the step that covers the gift's whole cents, or the cap if that's less. With no steps, it's just those cents.
 - The bills sum to the sponsors' total, and with the public's gifts to the total raised.
 - A pledge with a goal is only billed if that goal is met without it, and without anyone's match of it. The final amounts less its own bill still meet the goal. Nor can several pledges trigger one another in a circle.
 - The amount that triggered a pledge meets its goal, and is what the public gave, the donor count, or the total that some of the other pledges in force raise without it.
 - A group is only named as a runaway if its pledges are all uncapped matches that drive one another, their goals had been met, if only by money that's no longer billed, and no gifts were large enough to keep them then. That holds however little the other givers gave, so long as they gave something.
 - Whoever is named as a runaway is billed nothing, and gives nothing for others to match.
-- Every other pledge whose goal is met gives what it promised, rounded down to the cent, and nobody gives less in any other outcome that keeps those promises.
+- Every other pledge whose goal is met gives just what it promised, before any rounding, and nobody gives less in any other outcome that keeps those promises.
 - Settling never loops forever.
 
 **Proved of one more donation:**
@@ -107,8 +116,8 @@ Each row is a public gift, on top of any `public:` lines. Donors' names compare 
 - If they have a goal and aren't a runaway, that paragraph has the amount or donor count that triggered them, or else the final one and the least that would still meet the goal.
 
 **Only tested:**
-- That the solver's answers pass the checks, so that a settlement is always reached, that every runaway is named with its whole circle, and that a runaway's money starts no other at a higher goal. Random campaigns of up to four sponsors are compared with a brute-force model, and the runaways of those with up to twelve with a second model. Each is tried with and without a list. A script runs a few with thousands.
-- The rest of what's printed: the promises, what each match leaves out, the arithmetic of each match, the runaways' names, the table of totals, and the forecast's text and notes. The whole report is compared with the brute-force model's. For up to twelve sponsors, the printed bills, totals and forecast are read back, added up, and compared with a second run.
+- That the solver's answers pass the checks, so that a settlement is always reached, that every runaway is named with its whole circle, and that a runaway's money starts no other at a higher goal. Random campaigns of up to four sponsors are compared with a brute-force model, and the runaways of those with up to twelve with a second model. Each is tried with and without a list, and again with steps. A script runs a few with thousands.
+- The rest of what's printed: the promises, what each match leaves out, the arithmetic of each match, the line on what rounding up adds, the runaways' names, the table of totals, and the forecast's text and notes. The whole report is compared with the brute-force model's. For up to twelve sponsors, the printed bills, totals and forecast are read back, added up, and compared with a second run.
 - Reading the campaign, the list and the options, which includes telling which rows are one donor's, refusing a donor who's a sponsor, and choosing the day of one more donation. The proofs start from the campaign as it was read.
 
 ## Speed

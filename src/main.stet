@@ -19,7 +19,7 @@ const default_donation: Money = Money.read("100") else panic("that's an amount")
 //
 // The campaign has lines like these:
 //   public: 12,000
-//   Acme: match 50% of others up to 10,000
+//   Acme: match 50% of others up to 10,000, in steps of 100
 //   Birch: match 1/3 of public + Acme once public reaches 10,000
 //   Cedar: give 5,000 once total passes 30,000
 //
