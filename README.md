@@ -89,36 +89,41 @@ Each row is a public gift, on top of any `public:` lines. Donors' names compare 
 
 ## What's proved
 
-**Checked on every run.** The solver isn't proved. The gifts and the runaways that it comes to are checked, and the program would stop with no bills if one failed. One check is proved to pass only gifts that are exactly what the pledges in force promise, and the lowest that keep them. Another is proved to pass only real runaways.
+The proofs start from the campaign and the list as they were read. A sponsor's *exact amount* is what they give before any rounding.
 
-**Proved of every campaign,** once its list has been read and each donor's rows put together:
-- A match with terms covers exactly each donor's gifts within its dates, added up, as far as its limit. So it covers no gift outside its dates, and no more of a donor's money than its limit. A match of the public with no terms covers all its gifts.
+**Checked on every run.** The solver isn't proved. Its answers are checked, and the program would stop with no bills if one were wrong. The checks are proved to pass only answers that keep these rules:
+- Apart from the runaways, each pledge that has no goal, or whose goal is met, gives just the exact amount that it promised. No other way of keeping those promises has anyone give less.
+- Every other pledge, including each runaway, is billed nothing and gives nothing for others to match.
+- A group is only named as a runaway if its pledges are all uncapped matches that would drive one another up forever, and their goals were met. The money that met those goals, or set the group off, may itself end up unbilled.
+
+**Proved of every settlement that passes those checks,** with or without a list:
+- No sponsor is billed above their cap, even by rounding up.
+- Each bill is the exact amount rounded down to the cent. With steps, it's then rounded up to a multiple of the step, or to the cap if that comes first. Rounding up never lowers a bill, and adds less than one step.
+- The bills sum to the sponsors' total, and with the public's gifts to the total raised.
+- A pledge with a goal is only billed if that goal is met without it, and without anyone's match of it. The final amounts less its own bill still meet the goal. Nor can several pledges trigger one another in a circle.
+- The figure that triggered a pledge meets its goal. It's what the public gave, the donor count, or a total reached without that pledge or any runaway.
+- Settling never loops forever.
+
+**Proved of the public's gifts:**
+- A match with terms covers exactly each donor's gifts within its dates, added up, as far as its limit. A match of the public with no terms covers all the public's gifts.
 - What a match of the public covers and what it leaves out sum to the public's gifts.
 - The donor count is the number of donors who gave more than zero.
 
-**Proved of every settlement,** with or without a list, and with the help of those checks:
-- No sponsor is billed above their cap, even by rounding up.
-- Rounding up never lowers a bill, and adds less than one step to it. The bill is the least multiple of the step that covers the gift's whole cents, or the cap if that's less. With no steps, it's just those cents.
-- The bills sum to the sponsors' total, and with the public's gifts to the total raised.
-- A pledge with a goal is only billed if that goal is met without it, and without anyone's match of it. The final amounts less its own bill still meet the goal. Nor can several pledges trigger one another in a circle.
-- The amount that triggered a pledge meets its goal, and is what the public gave, the donor count, or the total that some of the other pledges in force raise without it.
-- A group is only named as a runaway if its pledges are all uncapped matches that drive one another, their goals had been met, if only by money that's no longer billed, and no gifts were large enough to keep them then. That holds however little the other givers gave, so long as they gave something.
-- Whoever is named as a runaway is billed nothing, and gives nothing for others to match.
-- Every other pledge whose goal is met gives just what it promised, before any rounding, and nobody gives less in any other outcome that keeps those promises.
-- Settling never loops forever.
-
 **Proved of one more donation:**
-- Its figures are the differences from a settlement that has the donation in it, from a new donor if it has a day. There's a row for each bill that changes. The donation and those rows sum to the headline.
+- Its figures are what changes when the campaign is settled again with the donation in it. There's a row for each bill that changes, and the donation and those rows sum to the change in the total.
 - It lowers no bill, and adds at least itself, unless it gets someone new named as a runaway.
 
-**Proved of what's printed,** by a run that exits with 0, other than for `--help`:
+**Proved of the printed report,** when the run exits with 0:
 - It begins with a paragraph for each sponsor, which opens with their name and their settled bill, to the cent.
-- If they have a goal and aren't a runaway, that paragraph has the amount or donor count that triggered them, or else the final one and the least that would still meet the goal.
+- If they have a goal and aren't a runaway, that paragraph has the figure that triggered them, or else the final figure and how far short it is.
 
 **Only tested:**
-- That the solver's answers pass the checks, so that a settlement is always reached, that every runaway is named with its whole circle, and that a runaway's money starts no other at a higher goal. Random campaigns of up to four sponsors are compared with a brute-force model, and the runaways of those with up to twelve with a second model. Each is tried with and without a list, and again with steps. A script runs a few with thousands.
-- The rest of what's printed: the promises, what each match leaves out, the arithmetic of each match, the line on what rounding up adds, the runaways' names, the table of totals, and the forecast's text and notes. The whole report is compared with the brute-force model's. For up to twelve sponsors, the printed bills, totals and forecast are read back, added up, and compared with a second run.
-- Reading the campaign, the list and the options, which includes telling which rows are one donor's, refusing a donor who's a sponsor, and choosing the day of one more donation. The proofs start from the campaign as it was read.
+- Reading the campaign, the list and the options. That includes refusing a donor who's a sponsor, choosing the size and day of one more donation, and telling which rows are one donor's. Donors are known only by name, so two spellings are two donors, and everyone named `Anonymous` is one.
+- That the solver's answers pass the checks, so that every campaign gets a settlement.
+- That every member of a runaway is named, and that a runaway's money starts no other at a higher goal.
+- The rest of what's printed: the promises, what each match leaves out, the arithmetic of each match, the line on what rounding up adds, the runaways' names, the table of totals, and the lines on one more donation.
+
+The tests compare whole reports with a brute-force model's, for random campaigns of up to four sponsors. For up to twelve, they compare the runaways with a second model's, and check the printed bills, totals and forecast by adding them up and by a second run. Campaigns are tried with and without a list, and again with steps. A script runs a few with thousands of sponsors.
 
 ## Speed
 
