@@ -578,3 +578,16 @@ test "a step of zero, or steps on a lump sum, get their line and no report" with
       }
   })
 }
+
+test "a second list is refused, even if it's the same one" with scenarios {
+  with_tool(() => {
+    write_file("web.csv", "{header}2026-12-01,Ann,500\n")
+    write_file("post.csv", "{header}2026-12-01,Bo,20\n")
+    refused = run_command(
+      "--gifts web.csv --gifts {each("post.csv", "web.csv")}",
+      input: "Acme: match 100% of public\n",
+    )
+    expect refused.exit_code == 2 and refused.stdout.is_empty()
+    expect refused.stderr.contains("--gifts")
+  })
+}
