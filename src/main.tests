@@ -591,3 +591,50 @@ test "a second list is refused, even if it's the same one" with scenarios {
     expect refused.stderr.contains("--gifts")
   })
 }
+
+// The lists have 1, 10 and 100, so that a total shows which were counted.
+type ListNumber = Int where 0 <= it <= 2
+type Argument = list(ListNumber) | joined_list(ListNumber) | donation(Donation) | on(Day)
+type Arguments = List<Argument> where it.size <= 5
+
+test "every list that's named is counted, or the run is refused" (arguments: Arguments)
+    with scenarios {
+  with_tool(() => {
+    for number in 0..=2 {
+      write_file("{number}.csv", "{header}{day(0)},Ann,{10.pow(number)}\n")
+    }
+
+    var words = List<Text>(), amounts = List<Int>(), donation = 10_000, on: Int? = none
+    for argument in arguments {
+      match argument {
+        :list(number) | :joined_list(number) => {
+          words.push(
+            if argument is :list(_) { "--gifts {number}.csv" } else { "--gifts={number}.csv" }
+          )
+          amounts.push(100 * 10.pow(number))
+        }
+        :donation(amount) => {
+          words.push("--donation {cents(amount)}")
+          donation = amount
+        }
+        :on(number) => {
+          words.push("--on {day(number)}")
+          on = number
+        }
+      }
+    }
+
+    run = run_command(words.join(" "), input: "Acme: match 100% of public\n")
+    if run.exit_code != 0 {
+      expect run.exit_code == 2 and run.stdout.is_empty() and run.stderr.contains("--gifts")
+      expect amounts.size > 1 or (amounts.is_empty() and on is not none)
+      return
+    }
+
+    expect run.stdout.starts_with("Acme owes {cents(amounts.sum())}\n")
+
+    // Any other option may be repeated, and its last value is used.
+    from_whom = if amounts.is_empty() { "" } else { " from a new donor on {day(on else 0)}" }
+    expect run.stdout.contains("donation of {cents(donation)}{from_whom} would add")
+  })
+}
