@@ -13,6 +13,7 @@
 7. No match covers a gift outside its dates, or more of one donor's money than its limit, however that donor's gifts are split or ordered.
 8. For each match of the public, what it covers and what it leaves out sum to the public's gifts.
 9. Rounding up never lowers a bill, and adds less than one step to it.
+10. Every row of every list that's given is counted, or the run is refused.
 
 ## Other rules
 - The order of the lines never changes a bill, and nor does a goal that the public's gifts meet alone.

@@ -72,7 +72,7 @@ A *runaway* is a group of uncapped pledges that would drive each other up foreve
 
 ## Matching gifts from a donor list
 
-`--gifts FILE` reads a donation platform's export, as UTF-8 CSV. Its header has `date`, `donor` and `amount` once each, in any order and case. Other columns, blank lines and spaces around values are ignored.
+`--gifts FILE` reads a donation platform's export, as UTF-8 CSV. A second `--gifts` is refused. The list's header has `date`, `donor` and `amount` once each, in any order and case. Other columns, blank lines and spaces around values are ignored.
 
     date,donor,amount
     2026-12-01,"Wu, Dana","1,250.50"

@@ -48,6 +48,13 @@ fn complain(exit_code: u8, message: Str) -> u8 {
   io.report(exit_code, "pledges: {system.unquoted_line(message)}")
 }
 
+// `cli.read` keeps only an option's last value, unless it's told to refuse a repeat of any option.
+fn count_lists() -> Size {
+  words = Env.args().map(word => "{word}")
+  options_end = words.find("--") else words.size
+  words[..options_end].count(word => word == "--gifts" or word.starts_with("--gifts="))
+}
+
 fn read_list(file: cli.File?) -> List<u8>? { io.read((try file).path()) }
 
 fn main() -> u8 {
@@ -62,6 +69,10 @@ fn main() -> u8 {
   claim if result == 0 { parse.read_campaign returned _ or cli.report returned 0 }
 
   options = cli.read<Options>("pledges") catch e { return cli.report(e) }
+  if count_lists() > 1 {
+    return complain(bad_option, "--gifts can only be given once")
+  }
+
   input = io.reader_or_stdin(options.file?.path()).read_all() catch e {
     return complain(unreadable_input, "{e}")
   }

@@ -638,3 +638,11 @@ test "every list that's named is counted, or the run is refused" (arguments: Arg
     expect run.stdout.contains("donation of {cents(donation)}{from_whom} would add")
   })
 }
+
+test "a campaign's file isn't a second list, whatever it's named" with scenarios {
+  with_tool(() => {
+    write_file("--gifts", "Acme: match 100% of public\n")
+    write_file("web.csv", "{header}2026-12-01,Ann,500\n")
+    expect run_command("--gifts web.csv -- --gifts").stdout.starts_with("Acme owes 500.00\n")
+  })
+}
