@@ -646,3 +646,61 @@ test "a campaign's file isn't a second list, whatever it's named" with scenarios
     expect run_command("--gifts web.csv -- --gifts").stdout.starts_with("Acme owes 500.00\n")
   })
 }
+
+test "a curly apostrophe makes no second donor or sponsor" with scenarios {
+  with_tool(() => {
+    campaign = """
+      Joe’s Diner: match 100% of public, first 250 per donor
+      Birch: match 50% of Joe's Diner
+      Cedar: give 1,000 once donors reach 3
+      """
+    list = """
+      date,donor,amount
+      2026-12-01,Pat O'Neil,250
+      2026-12-01,Pat O\u{2019}Neil,250
+      2026-12-01,PAT O\u{2bc}NEIL,10
+      2026-12-01,pat o\u{2018}neil,5
+      2026-12-01,Pat ONeil,40
+
+      """
+    stdout = """
+      Joe’s Diner owes 290.00
+        Promised 100% of gifts from the public, first 250.00 per donor, with no cap.
+        It leaves out 265.00 over its limit per donor.
+        It matches 290.00 from the public.
+        100% of 290.00 is 290.00.
+
+      Birch owes 145.00
+        Promised 50% of gifts from Joe’s Diner, with no cap.
+        It matches 290.00 from Joe’s Diner.
+        50% of 290.00 is 145.00.
+
+      Cedar owes 0.00
+        Promised a lump sum of 1,000.00, once donors reach 3.
+        Not triggered: the donor count is 2, which is 1 short.
+
+      Public gifts     555.00
+      Sponsors' bills  435.00
+      Total raised     990.00
+
+      One more public donation of 100.00 from a new donor on 2026-12-01 would add 1,250.00, for a total of 2,240.00:
+        The donation    +100.00
+        Joe’s Diner     +100.00
+        Birch            +50.00
+        Cedar         +1,000.00  is triggered
+
+      """
+    expect run_with_list(campaign, list) == CommandResult { stdout }
+  })
+}
+
+test "a sponsor's row is refused with another kind of apostrophe" with scenarios {
+  with_tool(() => {
+    list = "{header}2026-12-01,Ann,100\n2026-12-01,Joe’s Diner,500\n"
+    expect run_with_list("Joe's Diner: give 500\n", list) == CommandResult {
+      exit_code: 1,
+      stderr: "pledges: gifts.csv, line 3: 'Joe’s Diner' is a sponsor, "
+        + "so this may be their pledge being paid\n",
+    }
+  })
+}
