@@ -14,6 +14,7 @@
 8. For each match of the public, what it covers and what it leaves out sum to the public's gifts.
 9. Rounding up never lowers a bill, and adds less than one step to it.
 10. Every row of every list that's given is counted, or the run is refused.
+11. Names that differ only in their kind of apostrophe, or in characters that are ignored, are one donor or sponsor.
 
 ## Other rules
 - The order of the lines never changes a bill, and nor does a goal that the public's gifts meet alone.

@@ -2,14 +2,19 @@
 import printf
 import unicode
 
-// Names are the same if they differ only in case, in spacing or in characters that can't be seen.
+// Names are the same if they differ only in case, in spacing, in their kind of apostrophe or in
+// characters that can't be seen.
 pub fn name_key(name: Str) -> Text {
   var visible = ""
   for c in name.chars {
     if not unicode.is_default_ignorable(c) { visible.push_char(c) }
   }
 
+  // The apostrophes come last, since folding the case of ŉ makes one.
   unicode.name_key(printf.replace_control_chars(tidy_name(visible)))
+    .replace("\u{2018}", "'")
+    .replace("\u{2019}", "'")
+    .replace("\u{2bc}", "'")
 }
 
 // Evens out a name's spaces.
