@@ -704,3 +704,66 @@ test "a sponsor's row is refused with another kind of apostrophe" with scenarios
     }
   })
 }
+
+test "a control character is no name, and hides no sponsor" with scenarios {
+  with_tool(() => {
+    campaign = "Acme: give 1,000 once donors reach 2\n"
+    start = "{header}2026-12-01,Ann,5\n2026-12-01,"
+    expect run_with_list(campaign, "{start}\u{0},5\n")
+      == CommandResult { exit_code: 1, stderr: "pledges: gifts.csv, line 3: the donor is blank\n" }
+
+    paid = run_with_list(campaign, "{start}Acme\u{0},5\n")
+    expect paid.exit_code == 1 and paid.stdout.is_empty()
+    expect paid.stderr.contains("line 3: 'Acme\\x00' is a sponsor")
+
+    expect run_command("", input: "Acme: give 5\nAcme\u{7f}: give 5\n") == CommandResult {
+      exit_code: 1,
+      stderr: "pledges: line 2, column 1: 'Acme\\x7f' already has a pledge\n",
+    }
+
+    expect run_command("", input: "Acme: give 5\n\u{0}\u{1b}: give 5\n") == CommandResult {
+      exit_code: 1,
+      stderr: "pledges: line 2, column 1: expected 'public:', or a sponsor's name and a colon\n",
+    }
+  })
+}
+
+test "a control character makes no second donor, and a tab still parts words" with scenarios {
+  with_tool(() => {
+    campaign = """
+      Acme: match 100% of public, first 250 per donor
+      Birch: give 1,000 once donors reach 3
+      """
+    list = """
+      date,donor,amount,note
+      2026-12-01,Ann Lee,200,
+      2026-12-01,Ann Lee\u{7f},200,
+      2026-12-01,Ann \u{1b} Lee,50,
+      2026-12-01,Ann\tLee,50,
+      2026-12-01,Bo,30,Good luck\u{2028}from us all
+
+      """
+    stdout = """
+      Acme owes 280.00
+        Promised 100% of gifts from the public, first 250.00 per donor, with no cap.
+        It leaves out 250.00 over its limit per donor.
+        It matches 280.00 from the public.
+        100% of 280.00 is 280.00.
+
+      Birch owes 0.00
+        Promised a lump sum of 1,000.00, once donors reach 3.
+        Not triggered: the donor count is 2, which is 1 short.
+
+      Public gifts     530.00
+      Sponsors' bills  280.00
+      Total raised     810.00
+
+      One more public donation of 100.00 from a new donor on 2026-12-01 would add 1,200.00, for a total of 2,010.00:
+        The donation    +100.00
+        Acme            +100.00
+        Birch         +1,000.00  is triggered
+
+      """
+    expect run_with_list(campaign, list) == CommandResult { stdout }
+  })
+}
