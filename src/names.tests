@@ -36,9 +36,25 @@ const spellings: List<List<Text>> = [
   ["\u{2032}"],
 ]
 
+const word_breaks = "\t\n\u{b}\u{c}\r\u{85}\u{2028}\u{2029}"
+
+// Every control character that doesn't part words, and some of the other invisible ones.
+fn ignored_characters() -> List<Char> {
+  controls = List.filled_by(0xa0, code => Char(u8(code))).filter(c => c is not ' '..='~')
+  controls.filter(c => not word_breaks.char_list().has(c))
+    + "\u{ad}\u{200b}\u{200e}\u{202e}\u{2060}\u{feff}".char_list()
+}
+
+// Picks a spelling of each part, and sometimes puts in a character that's ignored.
 fn spell(parts: [Int], edit rng: random.Rng) -> Text {
-  var name = "O"
-  for part in parts { name.add(spellings[part][rng.below(spellings[part].size)]) }
+  ignored = ignored_characters()
+  spelled = "O" + parts.map(part => spellings[part][rng.below(spellings[part].size)]).join("")
+  var name = ""
+  for c in spelled.chars {
+    name.push_char(c)
+    if rng.below(6) == 0 { name.push_char(ignored[rng.below(ignored.size)]) }
+  }
+
   name
 }
 
@@ -64,4 +80,26 @@ test "two names are one just when they spell the same parts, wherever they're co
 test "nothing more is guessed" {
   (a, b) = each(("ONeil", "O'Neil"), ("ONeil", "O’Neil"), ("Yılmaz", "YILMAZ"))
   expect not verdicts(a, b).has(true)
+}
+
+test "an ignored character is no name, and changes none" {
+  for c in ignored_characters() {
+    expect accepted("", [" {c} "]) is none
+    expect accepted("{c}: give 1") is none and accepted("\"{c}\": give 1") is none
+    for name in ["{c}Al Li", "A{c}l Li", "Al {c} Li", "Al Li{c}"] {
+      expect not verdicts("Al Li", name).has(false)
+    }
+  }
+}
+
+test "tabs and line breaks part words" {
+  for c in word_breaks.chars {
+    expect accepted("", ["Al{c}Li", "Al Li"])?.giving.donors.size == 1
+    expect accepted("", ["Al{c}Li", "AlLi"])?.giving.donors.size == 2
+  }
+}
+
+test "a sponsor is printed with their own apostrophe, and a mark for each control character" {
+  expect accepted("\u{1}Jo’s\u{7f}\tBar: give 1")?.pledges.map(pledge => pledge.sponsor)
+    == ["\u{fffd}Jo’s\u{fffd} Bar"]
 }
