@@ -31,8 +31,8 @@
 - A line that starts with `#` is a comment, even `#1 Auto: give 5`.
 - No sponsor can be named `public` or `others`, match themselves or list a source twice.
 - A line ends with LF or CR LF. Any other line break with text on both sides, such as a lone CR, is refused, even in a comment.
-- Control characters in a name are printed as U+FFFD.
+- Control characters in a sponsor's name are printed as U+FFFD, even at its start. So a `#` or a quote after one is part of the name.
 - A row of 0 is a gift. So it can be the list's latest date, and a list of only such rows needs no `--on`. Its donor still can't have a sponsor's name.
 - A list that's an empty file, or isn't UTF-8, exits with 1 and gives the line.
 - Each row of a list has as many cells as its header, so an amount with a comma has to be quoted. A line of only spaces is blank, but one of only commas is a bad row, and so is one with a quote inside an unquoted cell.
-- A donor's name is blank if it has nothing that can be seen. A donor may be named `public` or `others`.
+- A donor's or sponsor's name is blank, and refused, if it has only spaces and characters that are ignored. A donor may be named `public` or `others`.

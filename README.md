@@ -57,7 +57,7 @@ It exits with 0 once it has printed a settlement, even one that names a runaway.
 - SOURCES is `others`, for the public and every other sponsor, or a list such as `public + Acme + Birch`.
 - A pledge may end with a goal, as in `once total reaches 500`. It measures the `total` or just the `public`. A tie `reaches` a goal, and it takes a cent more before it `passes`.
 - Each sponsor makes one pledge. Put a name in double quotes if it starts with `#`, or has a colon, a comma, a plus, `up to` or `once`.
-- Names ignore case, invisible characters and the kind or number of spaces between words. The apostrophes `‘`, `’` and `ʼ` (U+2018, U+2019 and U+02BC) count as `'`. Nothing more is guessed: `ONeil` isn't `O'Neil`, and `Yılmaz` isn't `YILMAZ`. A sponsor is printed as their own pledge spells them.
+- Names ignore case, invisible and control characters, and the kind or number of spaces between words. Tabs and line breaks count as spaces. The apostrophes `‘`, `’` and `ʼ` (U+2018, U+2019 and U+02BC) count as `'`. Nothing more is guessed: `ONeil` isn't `O'Neil`, and `Yılmaz` isn't `YILMAZ`. A sponsor is printed as their own pledge spells them.
 
 Each bill is its exact amount rounded down to the cent, and then up if it has steps. Matches are worked out on the exact amounts, while totals and goals count the cents that are really billed.
 

@@ -7,7 +7,7 @@ import unicode
 pub fn name_key(name: Str) -> Text {
   var visible = ""
   for c in name.chars {
-    if not unicode.is_default_ignorable(c) { visible.push_char(c) }
+    if not is_ignored(c) { visible.push_char(c) }
   }
 
   // The apostrophes come last, since folding the case of ŉ makes one.
@@ -15,6 +15,11 @@ pub fn name_key(name: Str) -> Text {
     .replace("\u{2018}", "'")
     .replace("\u{2019}", "'")
     .replace("\u{2bc}", "'")
+}
+
+// A tab or a line break is a control character too, but it parts words.
+fn is_ignored(c: Char) -> Bool {
+  unicode.is_default_ignorable(c) or (unicode.category(c) is :control and not c.is_space())
 }
 
 // Evens out a name's spaces.
