@@ -767,3 +767,14 @@ test "a control character makes no second donor, and a tab still parts words" wi
     expect run_with_list(campaign, list) == CommandResult { stdout }
   })
 }
+
+test "a list with odd line ends is refused, and not read as having no gifts" with scenarios {
+  with_tool(() => {
+    odd = each("\u{2028}", "\u{2029}", "\u{85}", "\u{b}", "\u{c}")
+    list = "date,donor,amount,note{odd}2026-12-01,Ann,500,hi"
+    expect run_with_list("Acme: match 100% of public\n", list, "--on 2026-12-01") == CommandResult {
+      exit_code: 1,
+      stderr: "pledges: gifts.csv, line 1: a line has to end with LF or CR LF\n",
+    }
+  })
+}
