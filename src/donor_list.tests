@@ -1,3 +1,5 @@
+import random
+
 const header = "date,donor,amount\n"
 
 // Each donor's gifts, or the mistake. The only sponsor is Acme Tools.
@@ -63,4 +65,62 @@ test "a mistake's line counts blank lines, and the line breaks inside cells" {
 test "any bytes are read or refused" (list: List<u8>) {
   _ = read(list)
   _ = read(concat([header, list]))
+}
+
+const odd_ends: List<Text> = ["\u{b}", "\u{c}", "\u{85}", "\u{2028}", "\u{2029}"]
+
+fn pick(choices: [Text], edit rng: random.Rng) -> Text { choices[rng.below(choices.size)] }
+
+test "every row is counted or the list is refused, however its lines end" (seed: u32) {
+  var rng = random.new(seed)
+  for _ in 0..20 {
+    var order: List<Int> = [0, 1, 2, 3]
+    rng.shuffle(edit order)
+    notes: List<Text> = [
+      "",
+      "note",
+      " \"a, \"\"b\"\"\" ",
+      "\"a\nb\"",
+      "\"a{pick(odd_ends, edit rng)}b\"",
+    ]
+    var rows: List<List<Text>> = [["date", "donor", "amount", pick(notes, edit rng)]]
+    var expected = List<Text>()
+    for donor in 0..rng.below(4) {
+      rows.push(["2026-12-01", "D{donor}", "{donor}", pick(notes, edit rng)])
+      expected.push("2026-12-01 {donor}.00")
+    }
+
+    var list = pick(["", "\u{feff}", "\n \r\n"], edit rng), is_plain = true
+    for row in rows {
+      is_odd = rng.below(2) == 0
+      list.add(order.map(column => row[column]).join(","))
+      list.add(pick(if is_odd { odd_ends + ["\r"] } else { ["\n", "\r\n"] }, edit rng))
+      if is_odd { is_plain = false }
+    }
+
+    outcome = read(list)
+    if is_plain or not outcome.contains(": ") { expect outcome == expected.join("; ") }
+  }
+}
+
+test "an odd line end between a header's texts is refused, with its line" {
+  odd = each(odd_ends)
+  (list, line) = each(
+    ("date,donor{odd},amount", 1),
+    ("date,donor,amount,{odd} note\n2026-12-01,Ann,5,", 1),
+    ("\"date\",donor,amount,note{odd}{odd},", 1),
+    ("\u{feff}\r\n\" \n\"\ndate,donor,amount,note{odd}x", 4),
+    ("date,donor,amount,\"a\n\"\"b\",note{odd}x", 2),
+  )
+  expect read(list) == "{line}: a line has to end with LF or CR LF"
+}
+
+test "an odd line end may be in quotes, at either end of the header, or in a gift's row" {
+  odd = each(odd_ends)
+  start = each(
+    "date,donor,amount, \"a\"\"{odd}b\"\n",
+    "\u{feff} {odd}date,donor,amount,note{odd} \r\n",
+    "{odd}\n\"{odd}\"\ndate,donor,amount,note\n{odd}\n",
+  )
+  expect read("{start}2026-12-01{odd},Ann{odd}Lee,5,Good{odd}luck") == "2026-12-01 5.00"
 }
