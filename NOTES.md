@@ -30,7 +30,8 @@
 - The extra donation is 100 unless `--donation` says otherwise. A donation of 0 adds no donor to the count.
 - A line that starts with `#` is a comment, even `#1 Auto: give 5`.
 - No sponsor can be named `public` or `others`, match themselves or list a source twice.
-- A line ends with LF or CR LF. Any other line break with text on both sides, such as a lone CR, is refused, even in a comment.
+- A line ends with LF or CR LF. In a campaign, any other line break with text on both sides is refused, even in a comment. Those are a lone CR, a vertical tab, a form feed, U+0085, U+2028 and U+2029.
+- A list's header is refused for the same, outside quotes. In a gift's row they end no line, and only a lone CR outside quotes is refused.
 - Control characters in a sponsor's name are printed as U+FFFD, even at its start. So a `#` or a quote after one is part of the name.
 - A row of 0 is a gift. So it can be the list's latest date, and a list of only such rows needs no `--on`. Its donor still can't have a sponsor's name.
 - A list that's an empty file, or isn't UTF-8, exits with 1 and gives the line.

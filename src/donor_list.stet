@@ -3,6 +3,7 @@ import csv
 import time { Date }
 import unicode
 import ./giving { DatedGift, Donor }
+import ./line_ends { is_odd_line_end, odd_line_end_message }
 import ./money { Money }
 import ./names { name_key, tidy_name }
 
@@ -21,6 +22,7 @@ pub fn read_donors(list: [u8], sponsors: Set<Text>) -> List<Donor> {
     fail ListError { line: 1, message: "expected a header with 'date', 'donor' and 'amount'" }
   }
 
+  check_header_is_one_line(strict, rows.line)
   columns = Columns {
     count: rows.row.size,
     date: find_column(rows, "date"),
@@ -58,6 +60,27 @@ fn next_row(edit rows: csv.Reader) -> Bool {
 
     if not has_row { return false }
     if rows.row.size > 1 or not unicode.trim(rows.row[0]).is_empty() { return true }
+  }
+}
+
+// The rows after an odd line end would pass for more of the header's columns. One that joins two
+// gifts needs no check, since that row has too many cells. The header starts on `first_line`, and
+// only the list's text shows which of its cells are quoted.
+fn check_header_is_one_line(list: Str, first_line: Size) {
+  var line = 1, is_quoted = false, has_text = false, has_ended = false
+  for c in list.chars {
+    if line < first_line {
+      if c == '\n' { line += 1 }
+    } else if c == '\n' {
+      if not is_quoted { return }
+      line += 1
+    } else if not c.is_space() {
+      if has_ended { fail ListError { line, message: odd_line_end_message } }
+      has_text = true
+      if c == '"' { is_quoted = not is_quoted }
+    } else if is_odd_line_end(c) and has_text and not is_quoted {
+      has_ended = true
+    }
   }
 }
 

@@ -8,6 +8,7 @@ import ./campaign { Campaign, Comparison, Gift, Goal, Match, Measure, Pledge, Ra
 import ./coverage { Dates, Scope }
 import ./donor_list { read_donors }
 import ./giving { Giving }
+import ./line_ends { is_odd_line_end, odd_line_end_message }
 import ./money { Money, Step, is_well_grouped }
 import ./names { name_key, tidy_name }
 import ./ratio { Ratio }
@@ -75,17 +76,11 @@ fn for_each_entry(text: Str, handle: fn(Str, edit Scanner) fails ParseError) {
   }
 }
 
-// An editor may show a new line after any of these, which a comment would swallow.
-fn is_line_break(c: Char) -> Bool {
-  c is '\r' | '\u{b}' | '\u{c}' | '\u{85}' | '\u{2028}' | '\u{2029}'
-}
-
+// A comment would swallow the lines after an odd line end.
 fn check_is_one_line(take line: Scanner) {
   _ = line.skip_to_token()
-  _ = line.eat_chars_while(c => not is_line_break(c))
-  if not unicode.trim(line.rest).is_empty() {
-    fail line.error("a line has to end with LF or CR LF")
-  }
+  _ = line.eat_chars_while(c => not is_odd_line_end(c))
+  if not unicode.trim(line.rest).is_empty() { fail line.error(odd_line_end_message) }
 }
 
 fn is_public(name: Str) -> Bool { name_key(name) == "public" }
