@@ -24,6 +24,20 @@ test "arithmetic agrees with that of Ints" (
   expect (left.checked_sub(right) is none) == left.is_below(right)
 }
 
+test "a result is in its lowest terms, whichever factors its operands share" {
+  fractions = List.filled_by(13 * 12, i => (Int(i) / 12, i % 12 + 1))
+  for (a, b) in fractions {
+    for (c, d) in fractions {
+      (left, right) = (fraction(a, b), fraction(c, d))
+      expect left.add(right) == fraction(a * d + c * b, b * d)
+      expect left.mul(right) == fraction(a * c, b * d)
+      if a * d >= c * b {
+        expect left.checked_sub(right) == fraction(a * d - c * b, b * d)
+      }
+    }
+  }
+}
+
 test "only zero has no reciprocal" {
   expect fraction(2, 3).reciprocal() == fraction(3, 2)
   expect Ratio.zero().reciprocal() is none
