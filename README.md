@@ -129,3 +129,5 @@ The tests compare whole reports with a brute-force model's, for random campaigns
 ## Speed
 
 There's no limit on amounts or sponsors. A mixed campaign of 10,000 sponsors took 0.2 seconds, and a list of 200,000 gifts with 50 sponsors took 1.3. Exact fractions grow long when many sponsors each match many others by name, and 100 who each named about 70 took 8 seconds. They also grow in one large web of names: 300 who each named two at random took under 0.1 seconds, but 1,000 took about a minute.
+
+The campaign is solved again each time that the total meets more goals, so such goals multiply those times. With 1,000 sponsors who match `others` at different rates, it took 0.6 seconds, and 5 with fifty goals that are met in turn. A relay of 300 capped matches, each of which waits for the one before, took about 20.

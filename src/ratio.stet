@@ -30,19 +30,47 @@ pub fn Ratio.is_below(self, other: Ratio) -> Bool {
   @numerator.mul(other.denominator).compare(other.numerator.mul(@denominator)) < 0
 }
 
+// The gcd of two long numbers is slow, so the arithmetic below doesn't reduce a whole result. It
+// finds what cancels from the operands, one of which is usually short (Knuth, TAOCP 4.5.1).
+
+// Two fractions over their least common denominator. `shared` is the gcd of their own denominators,
+// and has every factor that their sum or difference can cancel.
+type Aligned { left: Nat, right: Nat, denominator: Nat, shared: Nat }
+
+fn Aligned.new(left: Ratio, right: Ratio) -> Aligned {
+  shared = left.denominator.gcd(right.denominator)
+  left_scale = quotient(right.denominator, shared)
+  Aligned {
+    left: left.numerator.mul(left_scale),
+    right: right.numerator.mul(quotient(left.denominator, shared)),
+    denominator: left.denominator.mul(left_scale),
+    shared,
+  }
+}
+
+fn Aligned.reduce(self, numerator: Nat) -> Ratio {
+  common = numerator.gcd(@shared)
+  Ratio { numerator: quotient(numerator, common), denominator: quotient(@denominator, common) }
+}
+
 pub fn Ratio.add(self, other: Ratio) -> Ratio {
-  sum = @numerator.mul(other.denominator).add(other.numerator.mul(@denominator))
-  Ratio(sum, @denominator.mul(other.denominator))
+  both = Aligned(self, other)
+  both.reduce(both.left.add(both.right))
 }
 
 // Returns none if `other` is larger.
 pub fn Ratio.checked_sub(self, other: Ratio) -> Ratio? {
-  difference = try @numerator.mul(other.denominator).checked_sub(other.numerator.mul(@denominator))
-  Ratio(difference, @denominator.mul(other.denominator))
+  both = Aligned(self, other)
+  both.reduce(try both.left.checked_sub(both.right))
 }
 
 pub fn Ratio.mul(self, other: Ratio) -> Ratio {
-  Ratio(@numerator.mul(other.numerator), @denominator.mul(other.denominator))
+  first = Ratio(@numerator, other.denominator)
+  second = Ratio(other.numerator, @denominator)
+  Ratio {
+    numerator: first.numerator.mul(second.numerator),
+    denominator: first.denominator.mul(second.denominator),
+  }
 }
 
 // Returns none for zero.
@@ -53,6 +81,7 @@ pub fn Ratio.reciprocal(self) -> Ratio? {
 
 // Divides, and rounds down.
 pub fn quotient(dividend: Nat, divisor: Nat) -> Nat {
+  if divisor.to_u64() == 1 { return dividend }  // Most gcds are 1, and dividing by it takes time.
   division = dividend.div_rem(divisor) else panic("a divisor is never zero")
   division.quotient
 }
