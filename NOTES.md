@@ -1,7 +1,7 @@
 # Notes
 
 ## Open questions
-- **What if the next step is above a sponsor's cap?** Rounding up would break rule 1, so it stops at the cap. With `up to 650, in steps of 100`, 617.00 is billed as 650.00, though that's no multiple of 100, and the report says that rounding up adds 33.00. Should such a cap be refused instead?
+- **Should a note be refused if its lines look like gifts?** Two stray quotes in a list's notes, such as ditto marks, make one long note of the lines between them. That's valid CSV, so those lines aren't rows under rule 10, and aren't counted. Refusing them would also refuse some real notes.
 
 ## Rules that must always hold
 1. No sponsor is billed above their cap.

@@ -69,7 +69,7 @@ A *runaway* is a group of uncapped pledges that would drive each other up foreve
 
 - Any match may have steps. They always follow a comma, and come last, but before any goal. A step may have cents. One of zero is refused, and so are steps on a lump sum.
 - The bill is worked out to the cent, and then raised to the next multiple of the step, so 617.00 becomes 700.00. A multiple stays, and so does zero. The report says what that adds.
-- Rounding up stops at the cap. With `up to 650`, that 617.00 becomes 650.00.
+- A cap needn't be a multiple of the step, and rounding up stops there. With `up to 650`, that 617.00 becomes 650.00, and the report says `Rounding up in steps of 100.00 stops at the cap, and adds 33.00.`
 
 ## Matching gifts from a donor list
 

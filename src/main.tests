@@ -548,13 +548,51 @@ test "if a cap cuts rounding up short, the report says what's really added" with
         Promised 50% of gifts from the public, up to 650.00, in steps of 100.00.
         It matches 1,234.00 from the public.
         50% of 1,234.00 is 617.00.
-        Rounding up in steps of 100.00 adds 33.00.
+        Rounding up in steps of 100.00 stops at the cap, and adds 33.00.
 
       Public gifts     1,234.00
       Sponsors' bills    650.00
       Total raised     1,884.00
 
       One more public donation of 100.00 would add 100.00, for a total of 1,984.00:
+        The donation  +100.00
+
+      """
+    expect run_command("", input: campaign) == CommandResult { stdout }
+  })
+}
+
+test "rounding up only stops at a cap that's below the next multiple" with scenarios {
+  with_tool(() => {
+    campaign = """
+      public: 1,100
+      Acme: match 100% of public up to 1,250, in steps of 500
+      Birch: match 100% of public up to 1,500, in steps of 500
+      Cedar: match 100% of public up to 1,050, in steps of 500
+      """
+    stdout = """
+      Acme owes 1,250.00
+        Promised 100% of gifts from the public, up to 1,250.00, in steps of 500.00.
+        It matches 1,100.00 from the public.
+        100% of 1,100.00 is 1,100.00.
+        Rounding up in steps of 500.00 stops at the cap, and adds 150.00.
+
+      Birch owes 1,500.00
+        Promised 100% of gifts from the public, up to 1,500.00, in steps of 500.00.
+        It matches 1,100.00 from the public.
+        100% of 1,100.00 is 1,100.00.
+        Rounding up in steps of 500.00 adds 400.00.
+
+      Cedar owes 1,050.00
+        Promised 100% of gifts from the public, up to 1,050.00, in steps of 500.00.
+        It matches 1,100.00 from the public.
+        100% of 1,100.00 is 1,100.00, so the cap applies.
+
+      Public gifts     1,100.00
+      Sponsors' bills  3,800.00
+      Total raised     4,900.00
+
+      One more public donation of 100.00 would add 100.00, for a total of 5,000.00:
         The donation  +100.00
 
       """

@@ -121,7 +121,14 @@ fn working(world: World, expected: Expected, i: Int) -> List<Text> {
   ]
   added = expected.bills[i] - gifts[i] / over
   if promise.step is some(step) and added > 0 {
-    lines.push("Rounding up in steps of {amount(step)} adds {amount(added)}.")
+    next_multiple = (gifts[i] / over / step + 1) * step
+    if promise.cap is some(cap) and cap < next_multiple {
+      lines.push(
+        "Rounding up in steps of {amount(step)} stops at the cap, and adds {amount(added)}."
+      )
+    } else {
+      lines.push("Rounding up in steps of {amount(step)} adds {amount(added)}.")
+    }
   }
 
   lines

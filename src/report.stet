@@ -206,8 +206,12 @@ fn working(campaign: Campaign, outcome: Outcome, sponsor: Size) -> Text {
 // The line on what rounding up adds to the bill, or nothing if it adds nothing.
 fn rounding(terms: Match, outcome: Outcome, sponsor: Size) -> Text {
   step = terms.step else return ""
-  added = outcome.bills[sponsor].distance(outcome.gifts.rounded_down(sponsor))
-  if added.is_zero() { "" } else { "  Rounding up in steps of {step} adds {added}.\n" }
+  gift = outcome.gifts.rounded_down(sponsor)
+  bill = outcome.bills[sponsor]
+  added = bill.distance(gift)
+  if added.is_zero() { return "" }
+  stop = if bill.is_below(gift.round_up(step)) { "stops at the cap, and " } else { "" }
+  "  Rounding up in steps of {step} {stop}adds {added}.\n"
 }
 
 // The line on the public's money that a match doesn't cover, or nothing if it covers all of it.
