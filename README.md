@@ -119,12 +119,12 @@ The proofs start from the campaign and the list as they were read. A sponsor's *
 - If they have a goal and aren't a runaway, that paragraph has the figure that triggered them, or else the final figure and how far short it is.
 
 **Only tested:**
-- Reading the campaign, the list and the options. That includes refusing a donor who's a sponsor, choosing the size and day of one more donation, and telling which rows are one donor's. Donors are known only by name, so two spellings are two donors, and everyone named `Anonymous` is one.
+- Reading the campaign, the list and the options. That includes counting every row of every list or refusing the run, refusing a donor who's a sponsor, choosing the size and day of one more donation, and telling which names are one donor's or sponsor's. Donors are known only by name, so spellings that differ in more than what names ignore are two donors, and everyone named `Anonymous` is one.
 - That the solver's answers pass the checks, so that every campaign gets a settlement.
 - That every member of a runaway is named, and that a runaway's money starts no other at a higher goal.
 - The rest of what's printed: the promises, what each match leaves out, the arithmetic of each match, the line on what rounding up adds, the runaways' names, the table of totals, and the lines on one more donation.
 
-The tests compare whole reports with a brute-force model's, for random campaigns of up to four sponsors. For up to twelve, they compare the runaways with a second model's, and check the printed bills, totals and forecast by adding them up and by a second run. Campaigns are tried with and without a list, and again with steps. A script runs a few with thousands of sponsors.
+The tests compare whole reports with a brute-force model's, for random campaigns of up to four sponsors. For up to twelve, they compare the runaways with a second model's, and check the printed bills, totals and forecast by adding them up and by a second run. Campaigns are tried with and without a list, and again with steps. Scripts run a few with thousands of sponsors, and put a time limit on some with many goals and rates.
 
 ## Speed
 
