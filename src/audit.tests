@@ -1,4 +1,4 @@
-import ./helpers { fraction }
+import ./helpers { fraction, no_gifts }
 import ./parse { read_campaign }
 
 fn gifts_of(cents: [Int]) -> Gifts { Gifts(cents.map(amount => fraction(amount))) }
@@ -30,7 +30,7 @@ test "a circle that holds itself up is consistent, but isn't approved in any ord
 test "money that a match leaves out doesn't hold up a circle" {
   campaign = read_campaign(
     "public: 1\nA: match 100% of others, first 9 per donor\nB: match 100% of A up to 5",
-    "date,donor,amount".bytes,
+    no_gifts,
   )
   expect is_consistent(campaign, [true, true], gifts_of([500, 500]))
   expect not approves(campaign, [true, true], gifts_of([500, 500]), [0, 1])

@@ -1,6 +1,5 @@
 import random
-
-const header = "date,donor,amount\n"
+import ./helpers { header, odd_line_ends }
 
 // Each donor's gifts, or the mistake. The only sponsor is Acme Tools.
 fn read(list: [u8]) -> Text {
@@ -67,8 +66,6 @@ test "any bytes are read or refused" (list: List<u8>) {
   _ = read(concat([header, list]))
 }
 
-const odd_ends: List<Text> = ["\u{b}", "\u{c}", "\u{85}", "\u{2028}", "\u{2029}"]
-
 fn pick(choices: [Text], edit rng: random.Rng) -> Text { choices[rng.below(choices.size)] }
 
 test "every row is counted or the list is refused, however its lines end" (seed: u32) {
@@ -81,7 +78,7 @@ test "every row is counted or the list is refused, however its lines end" (seed:
       "note",
       " \"a, \"\"b\"\"\" ",
       "\"a\nb\"",
-      "\"a{pick(odd_ends, edit rng)}b\"",
+      "\"a{pick(odd_line_ends, edit rng)}b\"",
     ]
     var rows: List<List<Text>> = [["date", "donor", "amount", pick(notes, edit rng)]]
     var expected = List<Text>()
@@ -94,7 +91,7 @@ test "every row is counted or the list is refused, however its lines end" (seed:
     for row in rows {
       is_odd = rng.below(2) == 0
       list.add(order.map(column => row[column]).join(","))
-      list.add(pick(if is_odd { odd_ends + ["\r"] } else { ["\n", "\r\n"] }, edit rng))
+      list.add(pick(if is_odd { odd_line_ends + ["\r"] } else { ["\n", "\r\n"] }, edit rng))
       if is_odd { is_plain = false }
     }
 
@@ -104,7 +101,7 @@ test "every row is counted or the list is refused, however its lines end" (seed:
 }
 
 test "an odd line end between a header's texts is refused, with its line" {
-  odd = each(odd_ends)
+  odd = each(odd_line_ends)
   (list, line) = each(
     ("date,donor{odd},amount", 1),
     ("date,donor,amount,{odd} note\n2026-12-01,Ann,5,", 1),
@@ -116,7 +113,7 @@ test "an odd line end between a header's texts is refused, with its line" {
 }
 
 test "an odd line end may be in quotes, at either end of the header, or in a gift's row" {
-  odd = each(odd_ends)
+  odd = each(odd_line_ends)
   start = each(
     "date,donor,amount, \"a\"\"{odd}b\"\n",
     "\u{feff} {odd}date,donor,amount,note{odd} \r\n",

@@ -1,8 +1,8 @@
 // These tests run the real main on a simulated machine.
 import server/scenarios { CommandResult, run_command, write_file }
-import ./helpers { cents, day }
+import ./helpers { cents, day, header, odd_line_ends }
 import ./model_report { expected_report }
-import ./worlds { days_per_list, for_each_world, random_world }
+import ./worlds { Day, for_each_world, random_world }
 
 const library: Str = embed "../examples/library.txt"
 const library_report: Str = embed "../examples/library.out"
@@ -70,7 +70,6 @@ fn evenly_spaced(report: Str) -> List<Text> {
 }
 
 type Donation = Int where 0 <= it <= 20
-type Day = Int where 0 <= it < days_per_list
 
 test "every word and figure of the report is the model's" (seed: u32, drawn: Donation, chosen: Day?)
     with scenarios {
@@ -100,8 +99,6 @@ fn run_with_list(campaign: Str, list: Str, options: Str = "") -> CommandResult {
   write_file("gifts.csv", list)
   run_command("campaign.txt --gifts gifts.csv {options}")
 }
-
-const header = "date,donor,amount\n"
 
 test "one more donation is on the list's latest date, unless --on gives one" with scenarios {
   with_tool(() => {
@@ -808,7 +805,7 @@ test "a control character makes no second donor, and a tab still parts words" wi
 
 test "a list with odd line ends is refused, and not read as having no gifts" with scenarios {
   with_tool(() => {
-    odd = each("\u{2028}", "\u{2029}", "\u{85}", "\u{b}", "\u{c}")
+    odd = each(odd_line_ends)
     list = "date,donor,amount,note{odd}2026-12-01,Ann,500,hi"
     expect run_with_list("Acme: match 100% of public\n", list, "--on 2026-12-01") == CommandResult {
       exit_code: 1,

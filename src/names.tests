@@ -1,18 +1,20 @@
 import random
-import ./campaign { Campaign }
-import ./parse { read_campaign }
+import ./helpers { accepted, header, odd_line_ends }
 
-fn accepted(text: Str, donors: [Str] = []) -> Campaign? {
-  list = "date,donor,amount\n" + donors.map(donor => "2026-12-01,\"{donor}\",1\n").join("")
-  read_campaign(text, list.bytes) catch _ { return none }
+// A list with one gift for each of these names.
+fn list_of(donors: [Str]) -> List<u8> {
+  concat([header, donors.map(donor => "2026-12-01,\"{donor}\",1\n").join("")])
 }
+
+// Returns none if a list of these names is refused.
+fn count_donors(names: [Str]) -> Size? { accepted("", list_of(names))?.giving.donors.size }
 
 // Whether the names are taken for one, in each place where names are compared.
 fn verdicts(a: Str, b: Str) -> List<Bool> {
   pledge = "\"{a}\": give 1\n"
   [
-    accepted("", [a, b])?.giving.donors.size == 1,
-    accepted(pledge, [b]) is none,
+    count_donors([a, b]) == 1,
+    accepted(pledge, list_of([b])) is none,
     accepted("{pledge}\"{b}\": give 1") is none,
     accepted("{pledge}Z: match 1% of \"{b}\"") is not none,
     accepted("{pledge}Z: match 1% of {b} up to 5") is not none,
@@ -36,7 +38,7 @@ const spellings: List<List<Text>> = [
   ["\u{2032}"],
 ]
 
-const word_breaks = "\t\n\u{b}\u{c}\r\u{85}\u{2028}\u{2029}"
+const word_breaks: Text = "\t\n\r" + odd_line_ends.join("")
 
 // Every control character that doesn't part words, and some of the other invisible ones.
 fn ignored_characters() -> List<Char> {
@@ -84,7 +86,7 @@ test "nothing more is guessed" {
 
 test "an ignored character is no name, and changes none" {
   for c in ignored_characters() {
-    expect accepted("", [" {c} "]) is none
+    expect count_donors([" {c} "]) is none
     expect accepted("{c}: give 1") is none and accepted("\"{c}\": give 1") is none
     for name in ["{c}Al Li", "A{c}l Li", "Al {c} Li", "Al Li{c}"] {
       expect not verdicts("Al Li", name).has(false)
@@ -94,8 +96,8 @@ test "an ignored character is no name, and changes none" {
 
 test "tabs and line breaks part words" {
   for c in word_breaks.chars {
-    expect accepted("", ["Al{c}Li", "Al Li"])?.giving.donors.size == 1
-    expect accepted("", ["Al{c}Li", "AlLi"])?.giving.donors.size == 2
+    expect count_donors(["Al{c}Li", "Al Li"]) == 1
+    expect count_donors(["Al{c}Li", "AlLi"]) == 2
   }
 }
 

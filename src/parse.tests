@@ -1,13 +1,11 @@
 import random
-import ./helpers { cents, day, fraction }
+import ./helpers { accepted, cents, day, fraction, header, no_gifts, odd_line_ends }
 import ./worlds { for_each_world, random_world }
 
 fn first_match(text: Str) -> Match {
   :matching(terms) = read_campaign(text).pledges[0].gift else panic("the test's pledge is a match")
   terms
 }
-
-const no_gifts = "date,donor,amount".bytes
 
 fn complaint(text: Str, list: [u8]? = none) -> Text {
   _ = read_campaign(text, list) catch ParseError(error) {
@@ -101,12 +99,8 @@ test "a comment doesn't swallow the lines after a lone CR" {
   expect complaint("# Gala\rpublic: 100\rA: give 5\r") == "1:7: a line has to end with LF or CR LF"
 }
 
-fn accepted(text: Str, list: [u8]? = none) -> Campaign? {
-  read_campaign(text, list) catch _ { return none }
-}
-
 test "no line is lost, whichever of Unicode's line breaks come before it" (seed: u32) {
-  odd = each("\r", "\u{b}", "\u{c}", "\u{85}", "\u{2028}", "\u{2029}")
+  odd = each(odd_line_ends + ["\r"])
   var rng = random.new(seed)
   for_each_world(seed, random_world, world => {
     var plain = "", mixed = ""
@@ -155,12 +149,12 @@ test "a line that looks like a comment or a repeat never adds a pledge" (seed: u
 }
 
 test "a list's gifts are added to the public lines" {
-  list = "date,donor,amount\n2026-12-01,Ann,2\n2026-12-01,public,3\n2026-12-01,Ann,2"
+  list = "{header}2026-12-01,Ann,2\n2026-12-01,public,3\n2026-12-01,Ann,2"
   expect read_campaign("public: 1\nA: give 5\npublic: 0.50", list.bytes).public == cents(850)
 }
 
 test "a donor is known for a sponsor, even one whose name isn't printed as it was written" {
-  list = "date,donor,amount\n2026-12-01,acme,2"
+  list = "{header}2026-12-01,acme,2"
   expect read_campaign(
     "Ac{each("", "\u{202a}", "\u{200b}")}me: give 5",
     list.bytes,

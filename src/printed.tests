@@ -6,7 +6,7 @@ import ./helpers { cents, day }
 import ./parse { read_campaign }
 import ./report
 import ./settle { settle }
-import ./worlds { World, days_per_list, for_each_world, large_world }
+import ./worlds { Day, World, for_each_world, large_world }
 
 // Reads an amount such as 1,250.50 or -3.00, which may end a clause.
 fn read_cents(word: Str) -> Int {
@@ -86,7 +86,6 @@ test "steps that meet no new goal add just what's printed, which is less than a 
 }
 
 type Donation = Int where 0 <= it <= 50
-type Day = Int where 0 <= it < days_per_list
 
 test "the printed forecast adds up, and comes true once the donation is made" (
   seed: u32,

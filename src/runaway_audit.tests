@@ -1,4 +1,4 @@
-import ./helpers { fraction }
+import ./helpers { fraction, header }
 import ./parse { read_campaign }
 
 const pair = Circle { downstream: [0, 1], upstream: [0, 1] }
@@ -68,7 +68,7 @@ test "a pair isn't approved if its terms leave out all the money" {
   limit = each(0, 1)
   campaign = read_campaign(
     "public: 1\nA: match 100% of others, first {limit} per donor\nB: match 100% of A",
-    "date,donor,amount\n2026-12-01,Ann,5".bytes,
+    "{header}2026-12-01,Ann,5".bytes,
   )
   runaway = Runaway { circle: pair, rises: [fraction(1), fraction(1)] }
   expect approves(campaign, [true, true], [runaway], [0, 1]) == (limit > 0)

@@ -1,3 +1,4 @@
+import ./helpers { header }
 import ./parse { read_campaign }
 
 // Each bill, the total raised, and any runaways.
@@ -184,7 +185,7 @@ test "a circle that only a runaway's money reaches is named too, if its goals ar
   expect settled("{campaign} once total reaches 11") == "{bills}; runaway A+B"
 }
 
-const ann_and_bo = "date,donor,amount\n2026-12-01,Ann,30\n2026-12-02,Bo,10".bytes
+const ann_and_bo: List<u8> = concat([header, "2026-12-01,Ann,30\n2026-12-02,Bo,10"])
 
 test "terms limit only the public's money, and a goal measures all of it" {
   expect settled(

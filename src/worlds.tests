@@ -1,7 +1,7 @@
 // Random campaigns in plain Ints, for the tests that compare the program with a model.
 import random
 import ./campaign { Campaign }
-import ./helpers { cents, day }
+import ./helpers { cents, day, header }
 import ./outcome { Outcome }
 import ./parse { read_campaign }
 import ./settle { Settlement, settle }
@@ -147,8 +147,10 @@ pub fn large_world(edit rng: random.Rng) -> World {
   World { unlisted: rng.below(10), promises }
 }
 
-pub const days_per_list = 5
+const days_per_list = 5
 const donors_per_list = 4
+
+pub type Day = Int where 0 <= it < days_per_list
 
 // Adds a short list, and some terms and donor goals. Donors often give twice, or give nothing.
 pub fn World.with_list(self, edit rng: random.Rng) -> World {
@@ -243,7 +245,7 @@ pub fn World.campaign_text(self) -> Text {
 
 // The world's list as a file. A donor's name isn't always written in the same way.
 pub fn World.list_file(self) -> List<u8>? {
-  var text = "date,donor,amount\n"
+  var text = "{header}"
   for at, row in try @list {
     name = if at % 2 == 0 { "Donor {row.donor}" } else { "DONOR  {row.donor}" }
     text.add("{day(row.day)},{name},\"{cents(row.amount)}\"\n")
