@@ -57,8 +57,12 @@ fn promised(world: World, promise: Promise) -> Text {
   var names = world.everyone().filter(j => promise.matches[j]).map(j => "S{j}")
   if promise.has_public { names.insert(0, "the public") }
   whose = if matches_others(promise) { "everyone else" } else { listed(names) }
-  limit = promise.cap.map(cap => "up to {amount(cap)}") else "with no cap"
-  "{sixths}/6 of gifts from {whose}{promise.terms_text()}, {limit}{promise.step_text()}{goal}"
+  var text = "{sixths}/6 of gifts from {whose}"
+  if promise.days is some((first, last)) { text.add(", dated {day(first)} to {day(last)}") }
+  if promise.limit is some(limit) { text.add(", first {amount(limit)} per donor") }
+  text.add(promise.cap.map(cap => ", up to {amount(cap)}") else ", with no cap")
+  if promise.step is some(step) { text.add(", in steps of {amount(step)}") }
+  text + goal
 }
 
 fn measure(target: Target) -> Text {

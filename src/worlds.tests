@@ -219,9 +219,9 @@ fn Promise.gift_text(self) -> Text {
   "match {sixths}/6 of {whose}{@terms_text()}{up_to}{@step_text()}"
 }
 
-pub fn Promise.step_text(self) -> Text { @step.map(step => ", in steps of {cents(step)}") else "" }
+fn Promise.step_text(self) -> Text { @step.map(step => ", in steps of {cents(step)}") else "" }
 
-pub fn Promise.terms_text(self) -> Text {
+fn Promise.terms_text(self) -> Text {
   dates = if @days is some((first, last)) { ", dated {day(first)} to {day(last)}" } else { "" }
   dates + if @limit is some(limit) { ", first {cents(limit)} per donor" } else { "" }
 }
