@@ -1,10 +1,11 @@
-// These tests run the real main on a simulated machine.
+// The whole command: the examples, the model's reports and bad input. Each other topic has its own
+// file in end_to_end/.
 import server/scenarios { CommandResult, run_command, write_file }
+import ./end_to_end/tool { run_with_list, with_tool }
 import ./helpers { cents, day, header, odd_line_ends }
 import ./model_report { expected_report }
-import ./worlds { Day, for_each_world, random_world }
+import ./worlds { Day, Donation, for_each_world, random_world }
 
-const library: Str = embed "../examples/library.txt"
 const library_report: Str = embed "../examples/library.out"
 const runaway: Str = embed "../examples/runaway.txt"
 const runaway_report: Str = embed "../examples/runaway.out"
@@ -12,25 +13,12 @@ const tuesday: Str = embed "../examples/tuesday.txt"
 const tuesday_list: Str = embed "../examples/tuesday.csv"
 const tuesday_report: Str = embed "../examples/tuesday.out"
 
-fn with_tool(scene: fn()) {
-  scenarios.run(main, autostart: false, files: [("library.txt", library)], scene)
-}
-
 test "the examples, from a file and from standard input" with scenarios {
   with_tool(() => {
     expect run_command("library.txt") == CommandResult { stdout: library_report }
     expect run_command("", input: runaway) == CommandResult { stdout: runaway_report }
     expect run_command("-", input: runaway) == CommandResult { stdout: runaway_report }
     expect run_with_list(tuesday, tuesday_list) == CommandResult { stdout: tuesday_report }
-  })
-}
-
-test "the size of the donation can be chosen" with scenarios {
-  with_tool(() => {
-    expect run_command("library.txt --donation 1,000").stdout
-      .contains("donation of 1,000.00 would add 15,227.28, for a total of 57,500.00")
-    refused = run_command("library.txt --donation 0.001")
-    expect refused.exit_code == 2 and refused.stderr.contains("must be an amount")
   })
 }
 
@@ -69,8 +57,6 @@ fn evenly_spaced(report: Str) -> List<Text> {
   report.lines().map(line => line.words().list().join(" "))
 }
 
-type Donation = Int where 0 <= it <= 20
-
 test "every word and figure of the report is the model's" (seed: u32, drawn: Donation, chosen: Day?)
     with scenarios {
   with_tool(() => for_each_world(seed, random_world, small => {
@@ -93,24 +79,6 @@ test "every word and figure of the report is the model's" (seed: u32, drawn: Don
   }))
 }
 
-// Runs the tool on campaign.txt and gifts.csv.
-fn run_with_list(campaign: Str, list: Str, options: Str = "") -> CommandResult {
-  write_file("campaign.txt", campaign)
-  write_file("gifts.csv", list)
-  run_command("campaign.txt --gifts gifts.csv {options}")
-}
-
-test "one more donation is on the list's latest date, unless --on gives one" with scenarios {
-  with_tool(() => {
-    campaign = "public: 1\nA: match 50% of public"
-    list = "{header}2026-12-01,Ann,3\n2027-01-02,Ann,0\n2026-12-31,Bo,6"
-    expect run_with_list(campaign, list).stdout
-      .contains("of 100.00 from a new donor on 2027-01-02 would add 150.00, for a total of 165.00")
-    expect run_with_list(campaign, each(list, header), "--on 2020-02-29").stdout
-      .contains("of 100.00 from a new donor on 2020-02-29 would add 150.00")
-  })
-}
-
 test "a mistake in the list is refused with its file and line" with scenarios {
   with_tool(() => {
     expect run_with_list(
@@ -131,20 +99,6 @@ test "a mistake in the list is refused with its file and line" with scenarios {
         exit_code: 1,
         stderr: "pledges: gifts.csv, line 3: expected a real date, such as 2026-12-01\n",
       }
-  })
-}
-
-test "a list that can't be read, or a donation that can't be dated, exits with 2" with scenarios {
-  with_tool(() => {
-    write_file("none.csv", header)
-    (options, reason) = each(
-      ("--gifts missing.csv", "no such file"),
-      ("--gifts none.csv", "the list has no gifts"),
-      ("--gifts none.csv --on 2027-02-29", "--on"),
-      ("--on 2026-12-01", "--on needs --gifts"),
-    )
-    refused = run_command("library.txt {options}")
-    expect refused.exit_code == 2 and refused.stdout.is_empty() and refused.stderr.contains(reason)
   })
 }
 
@@ -611,74 +565,6 @@ test "a step of zero, or steps on a lump sum, get their line and no report" with
         stderr: "pledges: line 3, column 18: "
           + "expected the end of the line, but found 'in steps of 100'\n",
       }
-  })
-}
-
-test "a second list is refused, even if it's the same one" with scenarios {
-  with_tool(() => {
-    write_file("web.csv", "{header}2026-12-01,Ann,500\n")
-    write_file("post.csv", "{header}2026-12-01,Bo,20\n")
-    refused = run_command(
-      "--gifts web.csv --gifts {each("post.csv", "web.csv")}",
-      input: "Acme: match 100% of public\n",
-    )
-    expect refused.exit_code == 2 and refused.stdout.is_empty()
-    expect refused.stderr.contains("--gifts")
-  })
-}
-
-// The lists have 1, 10 and 100, so that a total shows which were counted.
-type ListNumber = Int where 0 <= it <= 2
-type Argument = list(ListNumber) | joined_list(ListNumber) | donation(Donation) | on(Day)
-type Arguments = List<Argument> where it.size <= 5
-
-test "every list that's named is counted, or the run is refused" (arguments: Arguments)
-    with scenarios {
-  with_tool(() => {
-    for number in 0..=2 {
-      write_file("{number}.csv", "{header}{day(0)},Ann,{10.pow(number)}\n")
-    }
-
-    var words = List<Text>(), amounts = List<Int>(), donation = 10_000, on: Int? = none
-    for argument in arguments {
-      match argument {
-        :list(number) | :joined_list(number) => {
-          words.push(
-            if argument is :list(_) { "--gifts {number}.csv" } else { "--gifts={number}.csv" }
-          )
-          amounts.push(100 * 10.pow(number))
-        }
-        :donation(amount) => {
-          words.push("--donation {cents(amount)}")
-          donation = amount
-        }
-        :on(number) => {
-          words.push("--on {day(number)}")
-          on = number
-        }
-      }
-    }
-
-    run = run_command(words.join(" "), input: "Acme: match 100% of public\n")
-    if run.exit_code != 0 {
-      expect run.exit_code == 2 and run.stdout.is_empty() and run.stderr.contains("--gifts")
-      expect amounts.size > 1 or (amounts.is_empty() and on is not none)
-      return
-    }
-
-    expect run.stdout.starts_with("Acme owes {cents(amounts.sum())}\n")
-
-    // Any other option may be repeated, and its last value is used.
-    from_whom = if amounts.is_empty() { "" } else { " from a new donor on {day(on else 0)}" }
-    expect run.stdout.contains("donation of {cents(donation)}{from_whom} would add")
-  })
-}
-
-test "a campaign's file isn't a second list, whatever it's named" with scenarios {
-  with_tool(() => {
-    write_file("--gifts", "Acme: match 100% of public\n")
-    write_file("web.csv", "{header}2026-12-01,Ann,500\n")
-    expect run_command("--gifts web.csv -- --gifts").stdout.starts_with("Acme owes 500.00\n")
   })
 }
 

@@ -85,11 +85,11 @@ test "steps that meet no new goal add just what's printed, which is less than a 
   })
 }
 
-type Donation = Int where 0 <= it <= 50
+type LargerDonation = Int where 0 <= it <= 50
 
 test "the printed forecast adds up, and comes true once the donation is made" (
   seed: u32,
-  donation: Donation,
+  donation: LargerDonation,
   on: Day,
 ) {
   for_each_world(seed, large_world, world => {

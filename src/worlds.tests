@@ -150,6 +150,7 @@ pub fn large_world(edit rng: random.Rng) -> World {
 const days_per_list = 5
 const donors_per_list = 4
 
+pub type Donation = Int where 0 <= it <= 20
 pub type Day = Int where 0 <= it < days_per_list
 
 // Adds a short list, and some terms and donor goals. Donors often give twice, or give nothing.
