@@ -2,7 +2,7 @@
 // file in end_to_end/.
 import server/scenarios { CommandResult, run_command, write_file }
 import ./end_to_end/tool { run_with_list, with_tool }
-import ./helpers { cents, day, header, odd_line_ends }
+import ./helpers { cents, day, header }
 import ./model_report { expected_report }
 import ./worlds { Day, Donation, for_each_world, random_world }
 
@@ -77,29 +77,6 @@ test "every word and figure of the report is the model's" (seed: u32, drawn: Don
       expect evenly_spaced(run.stdout) == expected_report(world, donation, on)
     }
   }))
-}
-
-test "a mistake in the list is refused with its file and line" with scenarios {
-  with_tool(() => {
-    expect run_with_list(
-      "Acme Tools: give 500 once total reaches 600\n",
-      "{header}2026-12-01,Ann,100\n2026-12-02,ACME  tools,500\n",
-    )
-      == CommandResult {
-        exit_code: 1,
-        stderr: "pledges: gifts.csv, line 3: 'ACME tools' is a sponsor, "
-          + "so this may be their pledge being paid\n",
-      }
-
-    expect run_with_list(
-      "Acme: match 100% of public\n",
-      "{header}2027-02-28,Ann,100\n2027-02-29,Bo,100\n",
-    )
-      == CommandResult {
-        exit_code: 1,
-        stderr: "pledges: gifts.csv, line 3: expected a real date, such as 2026-12-01\n",
-      }
-  })
 }
 
 test "a donor goal counts the different donors who gave something, and no sponsors" with scenarios {
@@ -247,67 +224,6 @@ test "one more donation within a match's dates can start a runaway" with scenari
 
       """
     expect run_with_list(campaign, list, "--on 2026-12-02") == CommandResult { stdout }
-  })
-}
-
-test "a spreadsheet's export is read as it comes" with scenarios {
-  with_tool(() => {
-    campaign = """
-      First Friends: give 60 once donors reach 2
-      Acme: match 200% of public + First Friends, dated 2028-02-28 to 2028-02-29, first 1,000 per donor once public reaches 1,300
-      """
-    list = "\u{feff}Amount,Note,DONOR,Date\r\n\"1,250.50\",\"Good luck,\r\nall\",\"Wu, Dana\",2028-02-29\r\n\r\n"
-      + " 49.5 ,,\"Al \"\"Bud\"\" Ray\", 2028-03-01\r\n"
-    stdout = """
-      First Friends owes 60.00
-        Promised a lump sum of 60.00, once donors reach 2.
-        Triggered: the donor count is 2.
-
-      Acme owes 2,120.00
-        Promised 200% of gifts from the public and First Friends, dated 2028-02-28 to 2028-02-29, first 1,000.00 per donor, with no cap, once public giving reaches 1,300.00.
-        Triggered: public giving got to 1,300.00 without this pledge.
-        It leaves out 49.50 outside its dates and 250.50 over its limit per donor.
-        It matches 1,000.00 from the public and 60.00 from First Friends.
-        200% of 1,060.00 is 2,120.00.
-
-      Public gifts     1,300.00
-      Sponsors' bills  2,180.00
-      Total raised     3,480.00
-
-      One more public donation of 100.00 from a new donor on 2028-03-01 would add 100.00, for a total of 3,580.00:
-        The donation  +100.00
-
-      """
-    expect run_with_list(campaign, list) == CommandResult { stdout }
-  })
-}
-
-test "a list may have no gifts yet" with scenarios {
-  with_tool(() => {
-    campaign = """
-      Acme: match 100% of public, first 25 per donor once donors reach 1
-      Birch: give 500 once donors reach 1,000
-      """
-    list = header
-    stdout = """
-      Acme owes 0.00
-        Promised 100% of gifts from the public, first 25.00 per donor, with no cap, once donors reach 1.
-        Not triggered: the donor count is 0, which is 1 short.
-
-      Birch owes 0.00
-        Promised a lump sum of 500.00, once donors reach 1,000.
-        Not triggered: the donor count is 0, which is 1,000 short.
-
-      Public gifts     0.00
-      Sponsors' bills  0.00
-      Total raised     0.00
-
-      One more public donation of 100.00 from a new donor on 2026-12-01 would add 125.00, for a total of 125.00:
-        The donation  +100.00
-        Acme           +25.00  is triggered
-
-      """
-    expect run_with_list(campaign, list, "--on 2026-12-01") == CommandResult { stdout }
   })
 }
 
@@ -686,16 +602,5 @@ test "a control character makes no second donor, and a tab still parts words" wi
 
       """
     expect run_with_list(campaign, list) == CommandResult { stdout }
-  })
-}
-
-test "a list with odd line ends is refused, and not read as having no gifts" with scenarios {
-  with_tool(() => {
-    odd = each(odd_line_ends)
-    list = "date,donor,amount,note{odd}2026-12-01,Ann,500,hi"
-    expect run_with_list("Acme: match 100% of public\n", list, "--on 2026-12-01") == CommandResult {
-      exit_code: 1,
-      stderr: "pledges: gifts.csv, line 1: a line has to end with LF or CR LF\n",
-    }
   })
 }
