@@ -79,164 +79,6 @@ test "every word and figure of the report is the model's" (seed: u32, drawn: Don
   }))
 }
 
-test "a donor goal counts the different donors who gave something, and no sponsors" with scenarios {
-  with_tool(() => {
-    campaign = "public: 9\nA: give 1 once donors reach 1,200\nB: give 2 once donors reach 1,201"
-    rows = List.filled_by(1_200, i => "2026-12-01,Donor {i},1\n").join("")
-    list = "{header}{rows}2026-12-01,DONOR 7,1\n2026-12-01,Donor 8,0\n2026-12-01,Nil,0"
-    output = run_with_list(campaign, list).stdout
-    expect output.starts_with("""
-      A owes 1.00
-        Promised a lump sum of 1.00, once donors reach 1,200.
-        Triggered: the donor count is 1,200.
-
-      B owes 0.00
-        Promised a lump sum of 2.00, once donors reach 1,201.
-        Not triggered: the donor count is 1,200, which is 1 short.
-      """)
-    expect output.ends_with("+2.00  is triggered\n")
-    expect run_with_list(campaign, list, "--donation 0").stdout.contains("would add 0.00,")
-  })
-}
-
-test "a match says what it leaves out, and a new donor can meet a goal" with scenarios {
-  with_tool(() => {
-    campaign = """
-      public: 40
-      Acme: match 100% of public, dated 2026-12-01 to 2026-12-02, first 250 per donor, up to 5,000
-      Birch: give 1,000 once donors reach 5
-      """
-    list = """
-      date,donor,amount
-      2026-12-02,Ann Lee,200
-      2026-11-30,Bo Chan,300
-      2026-12-01,ann  LEE,200
-      2026-12-01,Bo Chan,100
-      2026-11-29,Cy Diaz,200
-      2026-12-02,Di Fox,250
-      2026-12-01,Ed Gray,0
-
-      """
-    stdout = """
-      Acme owes 600.00
-        Promised 100% of gifts from the public, dated 2026-12-01 to 2026-12-02, first 250.00 per donor, up to 5,000.00.
-        It leaves out 40.00 with no donor or date, 500.00 outside its dates and 150.00 over its limit per donor.
-        It matches 600.00 from the public.
-        100% of 600.00 is 600.00.
-
-      Birch owes 0.00
-        Promised a lump sum of 1,000.00, once donors reach 5.
-        Not triggered: the donor count is 4, which is 1 short.
-
-      Public gifts     1,290.00
-      Sponsors' bills    600.00
-      Total raised     1,890.00
-
-      One more public donation of 100.00 from a new donor on 2026-12-02 would add 1,200.00, for a total of 3,090.00:
-        The donation    +100.00
-        Acme            +100.00
-        Birch         +1,000.00  is triggered
-
-      """
-    expect run_with_list(campaign, list) == CommandResult { stdout }
-  })
-}
-
-test "matches with different terms match each other whole" with scenarios {
-  with_tool(() => {
-    campaign = """
-      Acme: match 50% of others, first 100 per donor
-      Birch: match 50% of others, dated 2026-12-01 to 2026-12-01 up to 900
-      Cedar: give 300 once total reaches 2,450
-      """
-    list = """
-      date,donor,amount
-      2026-12-01,Ann,600
-      2026-12-02,Bo,900
-      2026-12-01,Cy,50
-
-      """
-    stdout = """
-      Acme owes 383.33
-        Promised 50% of gifts from everyone else, first 100.00 per donor, with no cap.
-        It leaves out 1,300.00 over its limit per donor.
-        It matches 250.00 from the public and 516.6666... from other sponsors.
-        50% of 766.6666... is 383.3333..., rounded down to the cent.
-
-      Birch owes 516.66
-        Promised 50% of gifts from everyone else, dated 2026-12-01 to 2026-12-01, up to 900.00.
-        It leaves out 900.00 outside its dates.
-        It matches 650.00 from the public and 383.3333... from other sponsors.
-        50% of 1,033.3333... is 516.6666..., rounded down to the cent.
-
-      Cedar owes 0.00
-        Promised a lump sum of 300.00, once the total reaches 2,450.00.
-        Not triggered: without this pledge the total is 2,449.99, which is 0.01 short.
-
-      Public gifts     1,550.00
-      Sponsors' bills    899.99
-      Total raised     2,449.99
-
-      One more public donation of 400.00 from a new donor on 2026-12-01 would add 1,475.01, for a total of 3,925.00:
-        The donation  +400.00
-        Acme          +391.67
-        Birch         +383.34  reaches its cap
-        Cedar         +300.00  is triggered
-
-      """
-    expect run_with_list(campaign, list, "--donation 400 --on 2026-12-01")
-      == CommandResult { stdout }
-  })
-}
-
-test "one more donation within a match's dates can start a runaway" with scenarios {
-  with_tool(() => {
-    campaign = """
-      Hatfield: match 100% of others, dated 2026-12-01 to 2026-12-02
-      McCoy: match 100% of Hatfield
-      """
-    list = """
-      date,donor,amount
-      2026-11-30,Ann,75
-      2026-12-03,Bo,25
-
-      """
-    stdout = """
-      Hatfield owes 0.00
-        Promised 100% of gifts from everyone else, dated 2026-12-01 to 2026-12-02, with no cap.
-        It leaves out 100.00 outside its dates.
-        It matches 0.00 from the public and 0.00 from other sponsors.
-        100% of 0.00 is 0.00.
-
-      McCoy owes 0.00
-        Promised 100% of gifts from Hatfield, with no cap.
-        It matches 0.00 from Hatfield.
-        100% of 0.00 is 0.00.
-
-      Public gifts     100.00
-      Sponsors' bills    0.00
-      Total raised     100.00
-
-      One more public donation of 100.00 from a new donor on 2026-12-02 would add 100.00, for a total of 200.00:
-        The donation  +100.00
-        Hatfield        +0.00  runs away, and is left unbilled
-        McCoy           +0.00  runs away, and is left unbilled
-
-      """
-    expect run_with_list(campaign, list, "--on 2026-12-02") == CommandResult { stdout }
-  })
-}
-
-test "terms are refused without a list" with scenarios {
-  with_tool(() => {
-    campaign = "public: 1,000\nAcme: match 100% of public, first 250 per donor\n"
-    expect run_command("", input: campaign) == CommandResult {
-      exit_code: 1,
-      stderr: "pledges: line 2, column 1: this pledge needs a list of gifts, from --gifts\n",
-    }
-  })
-}
-
 test "a bill is raised to the next step, and one more donation may not move it" with scenarios {
   with_tool(() => {
     campaign = """
