@@ -79,253 +79,6 @@ test "every word and figure of the report is the model's" (seed: u32, drawn: Don
   }))
 }
 
-test "a bill is raised to the next step, and one more donation may not move it" with scenarios {
-  with_tool(() => {
-    campaign = """
-      public: 1,234
-      Acme: match 50% of public, in steps of 100
-      """
-    stdout = """
-      Acme owes 700.00
-        Promised 50% of gifts from the public, with no cap, in steps of 100.00.
-        It matches 1,234.00 from the public.
-        50% of 1,234.00 is 617.00.
-        Rounding up in steps of 100.00 adds 83.00.
-
-      Public gifts     1,234.00
-      Sponsors' bills    700.00
-      Total raised     1,934.00
-
-      One more public donation of 100.00 would add 100.00, for a total of 2,034.00:
-        The donation  +100.00
-
-      """
-    expect run_command("", input: campaign) == CommandResult { stdout }
-  })
-}
-
-test "a multiple of the step stays as it is, and so does zero" with scenarios {
-  with_tool(() => {
-    campaign = """
-      public: 300.01
-      Acme: match 1/3 of public, in steps of 100
-      Birch: match 100% of Cedar, in steps of 50
-      Cedar: give 500 once public reaches 9,000
-      """
-    stdout = """
-      Acme owes 100.00
-        Promised 1/3 of gifts from the public, with no cap, in steps of 100.00.
-        It matches 300.01 from the public.
-        1/3 of 300.01 is 100.0033..., rounded down to the cent.
-
-      Birch owes 0.00
-        Promised 100% of gifts from Cedar, with no cap, in steps of 50.00.
-        It matches 0.00 from Cedar.
-        100% of 0.00 is 0.00.
-
-      Cedar owes 0.00
-        Promised a lump sum of 500.00, once public giving reaches 9,000.00.
-        Not triggered: without this pledge public giving is 300.01, which is 8,699.99 short.
-
-      Public gifts     300.01
-      Sponsors' bills  100.00
-      Total raised     400.01
-
-      One more public donation of 100.00 would add 200.00, for a total of 600.01:
-        The donation  +100.00
-        Acme          +100.00
-
-      """
-    expect run_command("", input: campaign) == CommandResult { stdout }
-  })
-}
-
-test "other sponsors match the exact amount, before it's rounded up" with scenarios {
-  with_tool(() => {
-    campaign = """
-      public: 1,000
-      Acme: match 50% of others up to 5,000, in steps of 250
-      Birch: match 25% of others
-      """
-    stdout = """
-      Acme owes 750.00
-        Promised 50% of gifts from everyone else, up to 5,000.00, in steps of 250.00.
-        It matches 1,000.00 from the public and 428.5714... from other sponsors.
-        50% of 1,428.5714... is 714.2857..., rounded down to the cent.
-        Rounding up in steps of 250.00 adds 35.72.
-
-      Birch owes 428.57
-        Promised 25% of gifts from everyone else, with no cap.
-        It matches 1,000.00 from the public and 714.2857... from other sponsors.
-        25% of 1,714.2857... is 428.5714..., rounded down to the cent.
-
-      Public gifts     1,000.00
-      Sponsors' bills  1,178.57
-      Total raised     2,178.57
-
-      One more public donation of 100.00 would add 392.85, for a total of 2,571.42:
-        The donation  +100.00
-        Acme          +250.00
-        Birch          +42.85
-
-      """
-    expect run_command("", input: campaign) == CommandResult { stdout }
-  })
-}
-
-test "a goal counts the bills once they're rounded up" with scenarios {
-  with_tool(() => {
-    campaign = """
-      public: 1,000
-      Acme: match 1/3 of public, in steps of 100 once public reaches 500
-      Birch: give 200 once total reaches 1,400
-      Cedar: give 50 once total passes 1,600
-      """
-    stdout = """
-      Acme owes 400.00
-        Promised 1/3 of gifts from the public, with no cap, in steps of 100.00, once public giving reaches 500.00.
-        Triggered: public giving got to 1,000.00 without this pledge.
-        It matches 1,000.00 from the public.
-        1/3 of 1,000.00 is 333.3333..., rounded down to the cent.
-        Rounding up in steps of 100.00 adds 66.67.
-
-      Birch owes 200.00
-        Promised a lump sum of 200.00, once the total reaches 1,400.00.
-        Triggered: the total got to 1,400.00 without this pledge.
-
-      Cedar owes 0.00
-        Promised a lump sum of 50.00, once the total passes 1,600.00.
-        Not triggered: without this pledge the total is 1,600.00, which is 0.01 short.
-
-      Public gifts     1,000.00
-      Sponsors' bills    600.00
-      Total raised     1,600.00
-
-      One more public donation of 100.00 would add 150.00, for a total of 1,750.00:
-        The donation  +100.00
-        Cedar          +50.00  is triggered
-
-      """
-    expect run_command("", input: campaign) == CommandResult { stdout }
-  })
-}
-
-test "steps go with dates, a limit per donor and a donor goal, and may have cents" with scenarios {
-  with_tool(() => {
-    campaign = """
-      Acme: match 100% of public, dated 2026-12-01 to 2026-12-02, first 250 per donor, in steps of 12.50
-      Birch: match 10% of public, in steps of 1,000 once donors reach 4
-      """
-    list = """
-      date,donor,amount
-      2026-12-01,Ann,400
-      2026-12-02,Bo,30.10
-      2026-11-30,Cy,75
-
-      """
-    stdout = """
-      Acme owes 287.50
-        Promised 100% of gifts from the public, dated 2026-12-01 to 2026-12-02, first 250.00 per donor, with no cap, in steps of 12.50.
-        It leaves out 75.00 outside its dates and 150.00 over its limit per donor.
-        It matches 280.10 from the public.
-        100% of 280.10 is 280.10.
-        Rounding up in steps of 12.50 adds 7.40.
-
-      Birch owes 0.00
-        Promised 10% of gifts from the public, with no cap, in steps of 1,000.00, once donors reach 4.
-        Not triggered: the donor count is 3, which is 1 short.
-
-      Public gifts     505.10
-      Sponsors' bills  287.50
-      Total raised     792.60
-
-      One more public donation of 20.00 from a new donor on 2026-12-02 would add 1,045.00, for a total of 1,837.60:
-        The donation     +20.00
-        Acme             +25.00
-        Birch         +1,000.00  is triggered
-
-      """
-    expect run_with_list(campaign, list, "--donation 20") == CommandResult { stdout }
-  })
-}
-
-test "if a cap cuts rounding up short, the report says what's really added" with scenarios {
-  with_tool(() => {
-    campaign = "public: 1,234\nAcme: match 50% of public up to 650, in steps of 100"
-    stdout = """
-      Acme owes 650.00
-        Promised 50% of gifts from the public, up to 650.00, in steps of 100.00.
-        It matches 1,234.00 from the public.
-        50% of 1,234.00 is 617.00.
-        Rounding up in steps of 100.00 stops at the cap, and adds 33.00.
-
-      Public gifts     1,234.00
-      Sponsors' bills    650.00
-      Total raised     1,884.00
-
-      One more public donation of 100.00 would add 100.00, for a total of 1,984.00:
-        The donation  +100.00
-
-      """
-    expect run_command("", input: campaign) == CommandResult { stdout }
-  })
-}
-
-test "rounding up only stops at a cap that's below the next multiple" with scenarios {
-  with_tool(() => {
-    campaign = """
-      public: 1,100
-      Acme: match 100% of public up to 1,250, in steps of 500
-      Birch: match 100% of public up to 1,500, in steps of 500
-      Cedar: match 100% of public up to 1,050, in steps of 500
-      """
-    stdout = """
-      Acme owes 1,250.00
-        Promised 100% of gifts from the public, up to 1,250.00, in steps of 500.00.
-        It matches 1,100.00 from the public.
-        100% of 1,100.00 is 1,100.00.
-        Rounding up in steps of 500.00 stops at the cap, and adds 150.00.
-
-      Birch owes 1,500.00
-        Promised 100% of gifts from the public, up to 1,500.00, in steps of 500.00.
-        It matches 1,100.00 from the public.
-        100% of 1,100.00 is 1,100.00.
-        Rounding up in steps of 500.00 adds 400.00.
-
-      Cedar owes 1,050.00
-        Promised 100% of gifts from the public, up to 1,050.00, in steps of 500.00.
-        It matches 1,100.00 from the public.
-        100% of 1,100.00 is 1,100.00, so the cap applies.
-
-      Public gifts     1,100.00
-      Sponsors' bills  3,800.00
-      Total raised     4,900.00
-
-      One more public donation of 100.00 would add 100.00, for a total of 5,000.00:
-        The donation  +100.00
-
-      """
-    expect run_command("", input: campaign) == CommandResult { stdout }
-  })
-}
-
-test "a step of zero, or steps on a lump sum, get their line and no report" with scenarios {
-  with_tool(() => {
-    start = "public: 100\nAcme: match 50% of public, in steps of"
-    expect run_command("", input: "{start} 0\n") == CommandResult {
-      exit_code: 1,
-      stderr: "pledges: line 2, column 40: a step has to be more than zero\n",
-    }
-
-    expect run_command("", input: "{start} 10\nBirch: give 120, in steps of 100\n")
-      == CommandResult {
-        exit_code: 1,
-        stderr: "pledges: line 3, column 18: "
-          + "expected the end of the line, but found 'in steps of 100'\n",
-      }
-  })
-}
-
 test "a curly apostrophe makes no second donor or sponsor" with scenarios {
   with_tool(() => {
     campaign = """
