@@ -90,6 +90,43 @@ test "any pledge can end with a goal" {
     == Goal { measure: :public, comparison: :reaches, target: cents(900).cents }
 }
 
+// Whether the line is read as it is with nothing at its `_`, once this is put there.
+fn is_unchanged_by(comma: Str, line: Str) -> Bool {
+  accepted(line.replace("_", comma), no_gifts) == read_campaign(line.replace("_", ""), no_gifts)
+}
+
+test "a number may have one spare comma, straight after it" {
+  line = each(
+    "public: 1,000_",
+    "A: give 5_",
+    "A: give 5_ once total reaches 9",
+    "A: give 5 once total reaches 9_",
+    "A: give 5 once donors reach 9_",
+    "A: match 5% of others, first 9_ per donor",
+    "A: match 5% of others up to 5_",
+    "A: match 5% of others up to 5_ once total reaches 9",
+    "A: match 5% of others, in steps of 5_",
+    "A: match 5% of others, in steps of 5_ once total reaches 9",
+  )
+  expect is_unchanged_by(",", line)
+  expect not is_unchanged_by(each(" ,", ",,", ", ,"), line)
+}
+
+test "a match's sources or terms may have one spare comma, even after a space" {
+  terms = each("", ", dated 2026-12-01 to 2026-12-02", ", first 9 per donor")
+  line = "A: match 5% of others{terms}_{each("", " up to 5", " once total reaches 9")}"
+  expect is_unchanged_by(each(",", " ,"), line)
+  expect not is_unchanged_by(each(",,", ", ,"), line)
+}
+
+test "a comma that's refused is reported where it stands, or with the number that it spoils" {
+  expect complaint("A: give 5 ,") == "1:11: expected the end of the line, but found ','"
+  expect complaint("A: give 5,,") == "1:9: expected an amount, such as 25 or 1,250.50"
+  expect complaint("A: match 5% of others,,") == "1:23: expected the end of the line, but found ','"
+  expect complaint("A: match 5% of others, first 9 , per donor") == "1:32: expected 'per donor'"
+  expect complaint("A: match 5%, of others") == "1:12: expected 'of', as in '50% of others'"
+}
+
 test "a goal has to say what it measures, and how" {
   expect complaint("A: give 5 once we pass 9") == "1:16: expected 'donors', 'total' or 'public'"
   expect complaint("A: give 5 once total hits 9") == "1:22: expected 'reaches' or 'passes'"

@@ -63,3 +63,37 @@ test "a list with odd line ends is refused, and not read as having no gifts" wit
     }
   })
 }
+
+test "valid CSV is believed, with its repeats, refunds, namesakes and long notes" with scenarios {
+  with_tool(() => {
+    campaign =
+      "Acme: match 100% of public, first 250 per donor\nBirch: give 500 once donors reach 5\n"
+    list = """
+      date,donor,amount,note
+      2026-12-01,Anonymous,200,
+      2026-12-01,Anonymous,150,
+      2026-12-01,Ann,40,refunded
+      2026-12-01,Bo,30,
+      2026-12-01,Bo,30,
+      2026-12-02,Cy,10,"
+      2026-12-03,Di,999,hi
+      2026-12-03,Ed,999,"
+
+      """
+    run = run_with_list(campaign, list)
+    expect run.stdout.contains("It leaves out 100.00 over its limit per donor.")
+    expect run.stdout.contains("the donor count is 4,")
+    expect run.stdout.contains("Public gifts     460.00")
+    expect run == saved_report("believed_list")
+  })
+}
+
+test "a negative refund is refused" with scenarios {
+  with_tool(() => {
+    list = "{header}2026-12-01,Ann,40\n2026-12-02,Ann,-40\n"
+    expect run_with_list("Acme: match 100% of public\n", list) == CommandResult {
+      exit_code: 1,
+      stderr: "pledges: gifts.csv, line 3: expected an amount, such as 25 or 1,250.50\n",
+    }
+  })
+}

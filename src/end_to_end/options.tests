@@ -2,7 +2,7 @@
 import server/scenarios { run_command, write_file }
 import ../helpers { cents, day, header }
 import ../worlds { Day, Donation }
-import ./tool { run_with_list, with_tool }
+import ./tool { run_with_list, saved_report, with_tool }
 
 test "the size of the donation can be chosen" with scenarios {
   with_tool(() => {
@@ -10,6 +10,21 @@ test "the size of the donation can be chosen" with scenarios {
       .contains("donation of 1,000.00 would add 15,227.28, for a total of 57,500.00")
     refused = run_command("library.txt --donation 0.001")
     expect refused.exit_code == 2 and refused.stderr.contains("must be an amount")
+  })
+}
+
+test "the last --donation counts, even one that loses money" with scenarios {
+  with_tool(() => {
+    campaign = """
+      public: 950
+      Acme: match 100% of others
+      Birch: match 100% of others once total reaches 2,000
+      Cedar: give 25 once public passes 950
+
+      """
+    run = run_command("--donation 1 --donation 50", input: campaign)
+    expect run.stdout.contains("donation of 50.00 would lose 875.00,")
+    expect run == saved_report("donation_loses")
   })
 }
 
@@ -42,8 +57,9 @@ test "a second list is refused, even if it's the same one" with scenarios {
   with_tool(() => {
     write_file("web.csv", "{header}2026-12-01,Ann,500\n")
     write_file("post.csv", "{header}2026-12-01,Bo,20\n")
+    gifts = each("--gifts ", "--gifts=")
     refused = run_command(
-      "--gifts web.csv --gifts {each("post.csv", "web.csv")}",
+      "{gifts}web.csv {gifts}{each("post.csv", "web.csv")}",
       input: "Acme: match 100% of public\n",
     )
     expect refused.exit_code == 2 and refused.stdout.is_empty()
