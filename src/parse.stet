@@ -1,4 +1,7 @@
 // Reads a campaign file, whose format README.md describes.
+//
+// Only two functions consume a comma that isn't inside a number or a name. `eat_clause` takes the
+// one that opens a clause, and `skip_spare_comma` one that opens none.
 import big { Nat }
 import printf
 import scan { ParseError, Scanner }
@@ -34,6 +37,7 @@ pub fn read_campaign(text: Str, list: [u8]? = none) -> Campaign {
   for_each_entry(text, (name, edit line) => {
     if is_public(name) {
       giving.unlisted = giving.unlisted.add(read_amount(edit line))
+      skip_spare_comma(edit line)
     } else {
       pledge = read_pledge(edit line, name, roster)
       if list is none and needs_list(pledge) {
@@ -98,7 +102,13 @@ fn Roster.enroll(edit self, name: Str, line: Scanner) {
 
 fn read_pledge(edit line: Scanner, sponsor: Str, roster: Roster) -> Pledge {
   gift = read_gift(edit line, sponsor, roster)
-  goal: Goal? = if eat_phrase(edit line, "once") { read_goal(edit line) } else { none }
+  skip_spare_comma(edit line)
+  var goal: Goal? = none
+  if eat_phrase(edit line, "once") {
+    goal = read_goal(edit line)
+    skip_spare_comma(edit line)
+  }
+
   Pledge { sponsor: printf.replace_control_chars(sponsor), gift, goal }
 }
 
@@ -124,6 +134,10 @@ fn read_goal(edit line: Scanner) -> Goal {
 fn read_gift(edit line: Scanner, sponsor: Str, roster: Roster) -> Gift {
   if eat_phrase(edit line, "give") { return :lump(read_amount(edit line)) }
   if not eat_phrase(edit line, "match") { fail line.error("expected 'give' or 'match'") }
+  :matching(read_match(edit line, sponsor, roster))
+}
+
+fn read_match(edit line: Scanner, sponsor: Str, roster: Roster) -> Match {
   rate = read_rate(edit line)
   if not eat_phrase(edit line, "of") { fail line.error("expected 'of', as in '50% of others'") }
   sources = read_sources(edit line, sponsor, roster)
@@ -136,41 +150,26 @@ fn read_gift(edit line: Scanner, sponsor: Str, roster: Roster) -> Gift {
     )
   }
 
-  _ = line.eat_token(",")
-  cap: Money? = if eat_phrase(edit line, "up to") { read_amount(edit line) } else { none }
-  :matching(Match { rate, sources, scope, cap, step: read_step(edit line) })
+  has_cap = eat_clause(edit line, "up to") or eat_phrase(edit line, "up to")
+  cap: Money? = if has_cap { read_amount(edit line) } else { none }
+  step: Step? = if eat_clause(edit line, "in steps of") { read_step(edit line) } else { none }
+
+  // A spare comma has to touch a number, but may stand apart from the sources or the terms.
+  if cap is none and step is none { _ = line.skip_to_token() }
+  Match { rate, sources, scope, cap, step }
 }
 
-// Returns none unless steps come next, after a comma. That comma may have been read already.
-fn read_step(edit line: Scanner) -> Step? {
-  phrase = "in steps of"
-  is_after_comma = line.text_since(0).trim_end().ends_with(",")
-  has_step = if is_after_comma {
-    eat_phrase(edit line, phrase)
-  } else {
-    eat_term(edit line, phrase)
-  }
-
-  if not has_step { return none }
-
+fn read_step(edit line: Scanner) -> Step {
   start = token_start(edit line)
   Step.of(read_amount(edit line)) else fail line.error_at(start, "a step has to be more than zero")
 }
 
 // Returns none if no term comes next.
 fn read_scope(edit line: Scanner) -> Scope? {
-  dates: Dates? = if eat_term(edit line, "dated") { read_dates(edit line) } else { none }
-  limit: Money? = if eat_term(edit line, "first") { read_limit(edit line) } else { none }
+  dates: Dates? = if eat_clause(edit line, "dated") { read_dates(edit line) } else { none }
+  limit: Money? = if eat_clause(edit line, "first") { read_limit(edit line) } else { none }
   if dates is none and limit is none { return none }
   Scope { dates, limit }
-}
-
-// Consumes a comma and the phrase, if both come next.
-fn eat_term(edit line: Scanner, phrase: Str) -> Bool {
-  var ahead = line
-  if not ahead.eat_token(",") or not eat_phrase(edit ahead, phrase) { return false }
-  line = ahead
-  true
 }
 
 fn read_dates(edit line: Scanner) -> Dates {
@@ -190,6 +189,7 @@ fn read_date(edit line: Scanner) -> Date {
 
 fn read_limit(edit line: Scanner) -> Money {
   limit = read_amount(edit line)
+  skip_spare_comma(edit line)
   if not eat_phrase(edit line, "per donor") { fail line.error("expected 'per donor'") }
   limit
 }
@@ -247,17 +247,15 @@ fn is_at_clause(take line: Scanner) -> Bool {
   eat_phrase(edit line, "up to") or eat_phrase(edit line, "once")
 }
 
-// Reads an amount, and the comma after it if there is one.
 fn read_amount(edit line: Scanner) -> Money {
   start = token_start(edit line)
-  Money.read(line.eat_while(amount_characters).trim_suffix(","))
+  Money.read(eat_number(edit line))
     else fail line.error_at(start, "expected an amount, such as 25 or 1,250.50")
 }
 
-// Reads a count, and the comma after it if there is one.
 fn read_donor_count(edit line: Scanner) -> Nat {
   start = token_start(edit line)
-  text = line.eat_while(amount_characters).trim_suffix(",")
+  text = eat_number(edit line)
   if is_well_grouped(text)
       and parse_digits(text.replace(",", "")) is some(count)
       and not count.is_zero() {
@@ -265,6 +263,14 @@ fn read_donor_count(edit line: Scanner) -> Nat {
   }
 
   fail line.error_at(start, "expected a whole number of 1 or more, such as 200")
+}
+
+// A comma at the end isn't part of the number, and is left unread.
+fn eat_number(edit line: Scanner) -> Str {
+  var ahead = copy line
+  number = ahead.eat_while(amount_characters).trim_suffix(",")
+  _ = line.eat(number)
+  number
 }
 
 fn read_rate(edit line: Scanner) -> Rate {
@@ -291,6 +297,17 @@ fn parse_fraction(text: Str) -> Ratio? {
 }
 
 fn parse_digits(digits: Str) -> Nat? { Nat.parse_decimal(digits, max_digits: digits.size) }
+
+// Consumes a comma and the phrase, if both come next.
+fn eat_clause(edit line: Scanner, phrase: Str) -> Bool {
+  var ahead = line
+  if not ahead.eat_token(",") or not eat_phrase(edit ahead, phrase) { return false }
+  line = ahead
+  true
+}
+
+// Consumes a comma that nothing needs, as in `give 5, once`, unless a space comes before it.
+fn skip_spare_comma(edit line: Scanner) { _ = line.eat(",") }
 
 // Consumes the phrase if all of its words come next.
 fn eat_phrase(edit line: Scanner, phrase: Str) -> Bool {
