@@ -29,10 +29,10 @@ pub fn approves(campaign: Campaign, in_force: [Bool], gifts: Gifts, givers: [Siz
 // that only gives because it gives, which is the one way to be consistent and still too high.
 spec fn is_fed(campaign: Campaign, plan: Plan, ranks: [Size], sponsor: Int) -> Bool {
   pledge = campaign.pledges.get(sponsor) else return false
-  :matching(terms) = pledge.gift else return true
+  :matching(offer) = pledge.offer else return true
   plan.gift(sponsor) == 0
-    or (matches_public(terms.sources) and covered_cents(campaign, sponsor) > 0)
-    or any source in plan.matched_sponsors(sponsor, terms.sources) {
+    or (matches_public(offer.sources) and covered_cents(campaign, sponsor) > 0)
+    or any source in plan.matched_sponsors(sponsor, offer.sources) {
       plan.gift(source) > 0 and rank_of(ranks, source) < rank_of(ranks, sponsor)
     }
 }
@@ -42,20 +42,20 @@ spec fn rank_of(ranks: [Size], sponsor: Int) -> Int { ranks.get(sponsor) else 0 
 fn has_earlier_source(campaign: Campaign, gifts: Gifts, ranks: [Size], sponsor: Size) -> Bool {
   claim if result { is_fed(campaign, gifts.plan(), ranks, sponsor) }
 
-  :matching(terms) = campaign.pledges[sponsor].gift else return true
+  :matching(offer) = campaign.pledges[sponsor].offer else return true
   if gifts.by_sponsor[sponsor].is_zero() { return true }
-  if terms.sources is :others | :named(true, _) and not campaign.covered(sponsor).is_zero() {
+  if offer.sources is :others | :named(true, _) and not campaign.covered(sponsor).is_zero() {
     return true
   }
 
-  candidates: List<Size> = match terms.sources {
+  candidates: List<Size> = match offer.sources {
     :others => List.filled_by(ranks.size, other => other)
     :named(_, sponsors) => sponsors
   }
 
   for source in candidates {
     if not gifts.by_sponsor[source].is_zero() and ranks[source] < ranks[sponsor] {
-      prove gifts.plan().matched_sponsors(sponsor, terms.sources).has(source)
+      prove gifts.plan().matched_sponsors(sponsor, offer.sources).has(source)
       return true
     }
   }
@@ -99,11 +99,11 @@ fn is_as_promised(campaign: Campaign, gifts: Gifts, sponsor: Size) -> Bool {
     -1
   }
 
-  versus_share = match pledge.gift {
+  versus_share = match pledge.offer {
     :lump(_) => -1
-    :matching(terms) => {
-      rate = terms.rate.value
-      matched = gifts.matched(campaign.covered(sponsor), sponsor, terms.sources)
+    :matching(offer) => {
+      rate = offer.rate.value
+      matched = gifts.matched(campaign.covered(sponsor), sponsor, offer.sources)
       gift.mul(rate.denominator).compare(matched.mul(rate.numerator))
     }
   }

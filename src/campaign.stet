@@ -23,9 +23,10 @@ pub type Campaign {
     is_coverage_of(coverage, @pledges[sponsor], @giving)
   }
 
-pub data Pledge { sponsor: Text, gift: Gift, goal: Goal? }
+pub data Pledge { sponsor: Text, offer: Offer, goal: Goal? }
 
-pub type Gift = lump(Money) | matching(Match)
+// What a sponsor promises to pay, apart from any goal.
+pub type Offer = lump(Money) | matching(Match)
 
 pub data Match {
   rate: Rate,
@@ -98,26 +99,26 @@ pub fn Goal.least_to_meet(self) -> Nat {
 }
 
 pub fn Pledge.scope(self) -> Scope? {
-  claim if @gift is :matching(terms) { result == terms.scope } else { result is none }
+  claim if @offer is :matching(offer) { result == offer.scope } else { result is none }
 
-  :matching(terms) = @gift else return none
-  terms.scope
+  :matching(offer) = @offer else return none
+  offer.scope
 }
 
 // The most that the sponsor can be asked for. A lump sum is its own cap.
 pub fn Pledge.cap(self) -> Money? {
-  claim if @gift is :lump(amount) { result == amount }
-  claim if @gift is :matching(terms) { result == terms.cap }
+  claim if @offer is :lump(amount) { result == amount }
+  claim if @offer is :matching(offer) { result == offer.cap }
 
-  match @gift {
+  match @offer {
     :lump(amount) => amount
-    :matching(terms) => terms.cap
+    :matching(offer) => offer.cap
   }
 }
 
 pub fn Pledge.step(self) -> Step? {
-  :matching(terms) = @gift else return none
-  terms.step
+  :matching(offer) = @offer else return none
+  offer.step
 }
 
 // The bill for a gift that's within the cap. It goes up to the next step, or to the cap if that

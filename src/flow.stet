@@ -19,17 +19,17 @@ pub fn Flow.new(campaign: Campaign, in_force: [Bool]) -> Flow {
   for sponsor, pledge in campaign.pledges {
     if not in_force[sponsor] or promises_nothing(pledge) { continue }
     edges.push((sponsor, pool))
-    :matching(terms) = pledge.gift else {
+    :matching(offer) = pledge.offer else {
       starts.push(sponsor)
       continue
     }
 
     // Money that a match leaves out doesn't reach it.
-    if terms.sources is :others | :named(true, _) and not campaign.covered(sponsor).is_zero() {
+    if offer.sources is :others | :named(true, _) and not campaign.covered(sponsor).is_zero() {
       edges.push((public, sponsor))
     }
 
-    match terms.sources {
+    match offer.sources {
       :others => edges.push((pool, sponsor))
       :named(_, sponsors) => for source in sponsors { edges.push((source, sponsor)) }
     }
@@ -41,7 +41,7 @@ pub fn Flow.new(campaign: Campaign, in_force: [Bool]) -> Flow {
 
 fn promises_nothing(pledge: Pledge) -> Bool {
   (pledge.cap() is some(cap) and cap.is_zero())
-    or (pledge.gift is :matching(terms) and terms.rate.value.is_zero())
+    or (pledge.offer is :matching(offer) and offer.rate.value.is_zero())
 }
 
 // Two or more uncapped givers who match one another, directly or through the rest of the circle.

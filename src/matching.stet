@@ -64,9 +64,9 @@ pub fn lowest_gifts(campaign: Campaign, flow: Flow) -> Gifts {
 
 // Whether the sponsor's match comes to less than they're giving.
 fn falls_short(campaign: Campaign, gifts: Gifts, sponsor: Size) -> Bool {
-  :matching(terms) = campaign.pledges[sponsor].gift else return false
-  rate = terms.rate.value
-  share = gifts.matched(campaign.covered(sponsor), sponsor, terms.sources).mul(rate.numerator)
+  :matching(offer) = campaign.pledges[sponsor].offer else return false
+  rate = offer.rate.value
+  share = gifts.matched(campaign.covered(sponsor), sponsor, offer.sources).mul(rate.numerator)
   share.compare(gifts.by_sponsor[sponsor].mul(rate.denominator)) < 0
 }
 
@@ -79,8 +79,8 @@ fn solve_for(campaign: Campaign, matchers: [Size], givers: [Size], cents: [Ratio
 
   var equations = List<Equation>()
   for sponsor in matchers {
-    :matching(terms) = campaign.pledges[sponsor].gift else panic("a lump sum stays at its cap")
-    equations.push(problem.match_equation(terms, Ratio.whole(campaign.covered(sponsor).cents)))
+    :matching(offer) = campaign.pledges[sponsor].offer else panic("a lump sum stays at its cap")
+    equations.push(problem.match_equation(offer, Ratio.whole(campaign.covered(sponsor).cents)))
   }
 
   equations.push(problem.sum_equation(Ratio.one(), Ratio.zero(), givers))
@@ -93,9 +93,9 @@ fn solve_for(campaign: Campaign, matchers: [Size], givers: [Size], cents: [Ratio
 type Problem { cents: [Ratio], unknowns: Map<Size, Size> }
 
 // `covered` is as much of the public's money as the terms cover.
-fn Problem.match_equation(self, terms: Match, covered: Ratio) -> Equation {
-  rate = terms.rate.value
-  match terms.sources {
+fn Problem.match_equation(self, offer: Match, covered: Ratio) -> Equation {
+  rate = offer.rate.value
+  match offer.sources {
     :named(has_public, sponsors) =>
       @sum_equation(rate, if has_public { covered } else { Ratio.zero() }, sponsors)
     :others => {

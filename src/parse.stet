@@ -7,7 +7,7 @@ import printf
 import scan { ParseError, Scanner }
 import time { Date }
 import unicode
-import ./campaign { Campaign, Comparison, Gift, Goal, Match, Measure, Pledge, Rate, Sources }
+import ./campaign { Campaign, Comparison, Offer, Goal, Match, Measure, Pledge, Rate, Sources }
 import ./coverage { Dates, Scope }
 import ./donor_list { read_donors }
 import ./giving { Giving }
@@ -101,7 +101,7 @@ fn Roster.enroll(edit self, name: Str, line: Scanner) {
 }
 
 fn read_pledge(edit line: Scanner, sponsor: Str, roster: Roster) -> Pledge {
-  gift = read_gift(edit line, sponsor, roster)
+  offer = read_offer(edit line, sponsor, roster)
   skip_spare_comma(edit line)
   var goal: Goal? = none
   if eat_phrase(edit line, "once") {
@@ -109,7 +109,7 @@ fn read_pledge(edit line: Scanner, sponsor: Str, roster: Roster) -> Pledge {
     skip_spare_comma(edit line)
   }
 
-  Pledge { sponsor: printf.replace_control_chars(sponsor), gift, goal }
+  Pledge { sponsor: printf.replace_control_chars(sponsor), offer, goal }
 }
 
 fn needs_list(pledge: Pledge) -> Bool {
@@ -131,7 +131,7 @@ fn read_goal(edit line: Scanner) -> Goal {
   Goal { measure, comparison, target: read_amount(edit line).cents }
 }
 
-fn read_gift(edit line: Scanner, sponsor: Str, roster: Roster) -> Gift {
+fn read_offer(edit line: Scanner, sponsor: Str, roster: Roster) -> Offer {
   if eat_phrase(edit line, "give") { return :lump(read_amount(edit line)) }
   if not eat_phrase(edit line, "match") { fail line.error("expected 'give' or 'match'") }
   :matching(read_match(edit line, sponsor, roster))

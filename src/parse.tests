@@ -3,8 +3,8 @@ import ./helpers { accepted, cents, day, fraction, header, no_gifts, odd_line_en
 import ./worlds { for_each_world, random_world }
 
 fn first_match(text: Str) -> Match {
-  :matching(terms) = read_campaign(text).pledges[0].gift else panic("the test's pledge is a match")
-  terms
+  :matching(offer) = read_campaign(text).pledges[0].offer else panic("the test's pledge is a match")
+  offer
 }
 
 fn complaint(text: Str, list: [u8]? = none) -> Text {
@@ -24,7 +24,7 @@ test "public gifts add up, past comments, blank lines and a byte-order mark" {
 test "a lump sum" {
   [pledge] = read_campaign("  Acme,  Inc. : give 500").pledges else panic("there's one line")
   expect pledge.sponsor == "Acme, Inc."
-  expect pledge.gift == :lump(cents(50_000))
+  expect pledge.offer == :lump(cents(50_000))
 }
 
 test "a match, with or without a cap" {
@@ -41,13 +41,13 @@ test "rates are exact" {
 }
 
 test "sources are named in any case, and quoted if they could be misread" {
-  terms = first_match("""
+  offer = first_match("""
     A: match 1% of "Up to You + Co: Ltd" + public+école  du nord up to 5
     École du Nord: give 1
     "Up to You + Co: Ltd": give 1
     """)
-  expect terms.sources == :named(true, [2, 1])
-  expect terms.cap == cents(500)
+  expect offer.sources == :named(true, [2, 1])
+  expect offer.cap == cents(500)
 }
 
 test "a mistake is reported with its line and column" {
@@ -83,10 +83,10 @@ test "names that would count a gift twice are refused" {
 }
 
 test "any pledge can end with a goal" {
-  gift = each("give 5", "give 5,", "match 1% of public", "match 1% of others, up to 1,000,")
-  expect read_campaign("A: {gift} once total passes 9").pledges[0].goal
+  offer = each("give 5", "give 5,", "match 1% of public", "match 1% of others, up to 1,000,")
+  expect read_campaign("A: {offer} once total passes 9").pledges[0].goal
     == Goal { measure: :total, comparison: :passes, target: cents(900).cents }
-  expect read_campaign("A: {gift} once public reaches 9").pledges[0].goal
+  expect read_campaign("A: {offer} once public reaches 9").pledges[0].goal
     == Goal { measure: :public, comparison: :reaches, target: cents(900).cents }
 }
 
@@ -161,7 +161,7 @@ test "a pasted name or comment is what it looks like" {
 
 test "a source is found whatever invisible characters it has, and a name keeps its own" {
   campaign = read_campaign("A: match 1% of Bo\u{a0}Li\u{200e}\nBo\u{200c} Li: give 1")
-  expect campaign.pledges[0].gift is :matching(terms) and terms.sources == :named(false, [1])
+  expect campaign.pledges[0].offer is :matching(offer) and offer.sources == :named(false, [1])
   expect campaign.pledges[1].sponsor == "Bo\u{200c} Li"
 }
 
@@ -261,7 +261,7 @@ test "a match may have steps, after its other clauses and before its goal" {
   text = "{start}{each(", ", ",", " ,\t")}in steps of 1,012.50{goal}"
 
   var expected = read_campaign("{start}{goal}", no_gifts).pledges[0]
-  if edit expected.gift is :matching(plain) { plain.step = cents(101_250) }
+  if edit expected.offer is :matching(plain) { plain.step = cents(101_250) }
   expect read_campaign(text, no_gifts).pledges == [expected]
   if terms.is_empty() { expect read_campaign(text).pledges == [expected] }
 }
@@ -296,6 +296,6 @@ test "steps are refused without their comma, out of place, or on a lump sum" {
 }
 
 test "a name that has the words for steps needs no quotes" {
-  terms = first_match("A: match 5% of Walk in steps of 10\nWalk in steps of 10: give 1")
-  expect terms.sources == :named(false, [1]) and terms.step is none
+  offer = first_match("A: match 5% of Walk in steps of 10\nWalk in steps of 10: give 1")
+  expect offer.sources == :named(false, [1]) and offer.step is none
 }

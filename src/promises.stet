@@ -12,10 +12,10 @@ pub spec fn Plan.whole_cents(self, sponsor: Int) -> Int {
 
 // The least multiple of the pledge's step that covers these cents, or its cap if that's less.
 pub spec fn in_steps(pledge: Pledge, cents: Int) -> Int {
-  :matching(terms) = pledge.gift else return cents
-  step = terms.step else return cents
+  :matching(offer) = pledge.offer else return cents
+  step = offer.step else return cents
   multiple = cents.ceil_div(step.value()) * step.value()
-  if terms.cap is some(cap) { min(multiple, cap.value()) } else { multiple }
+  if offer.cap is some(cap) { min(multiple, cap.value()) } else { multiple }
 }
 
 pub spec fn Plan.bill(self, campaign: Campaign, sponsor: Int) -> Int {
@@ -52,9 +52,9 @@ pub spec fn Plan.matched(self, public_cents: Int, sponsor: Int, sources: Sources
 pub spec fn Plan.gives_enough(self, campaign: Campaign, sponsor: Int) -> Bool {
   pledge = campaign.pledges.get(sponsor) else return false
   if pledge.cap() is some(cap) and @gift(sponsor) >= cap.value() * @parts_per_cent { return true }
-  :matching(terms) = pledge.gift else return false
-  matched = @matched(covered_cents(campaign, sponsor), sponsor, terms.sources)
-  rate = terms.rate.value
+  :matching(offer) = pledge.offer else return false
+  matched = @matched(covered_cents(campaign, sponsor), sponsor, offer.sources)
+  rate = offer.rate.value
   @gift(sponsor) * rate.denominator.value() >= matched * rate.numerator.value()
 }
 
@@ -62,9 +62,9 @@ pub spec fn Plan.gives_enough(self, campaign: Campaign, sponsor: Int) -> Bool {
 pub spec fn Plan.gives_no_extra(self, campaign: Campaign, sponsor: Int) -> Bool {
   pledge = campaign.pledges.get(sponsor) else return false
   if pledge.cap() is some(cap) and @gift(sponsor) > cap.value() * @parts_per_cent { return false }
-  :matching(terms) = pledge.gift else return true
-  matched = @matched(covered_cents(campaign, sponsor), sponsor, terms.sources)
-  rate = terms.rate.value
+  :matching(offer) = pledge.offer else return true
+  matched = @matched(covered_cents(campaign, sponsor), sponsor, offer.sources)
+  rate = offer.rate.value
   @gift(sponsor) * rate.denominator.value() <= matched * rate.numerator.value()
 }
 
@@ -118,8 +118,8 @@ pub spec fn runs_away(campaign: Campaign, in_force: [Bool], group: [Size]) -> Bo
 
 pub spec fn is_uncapped_match(campaign: Campaign, sponsor: Int) -> Bool {
   campaign.pledges.get(sponsor) is some(pledge)
-    and pledge.gift is :matching(terms)
-    and terms.cap is none
+    and pledge.offer is :matching(offer)
+    and offer.cap is none
 }
 
 // However the group is split in two, each side drives the other. So it has no bystander, who only
@@ -158,8 +158,8 @@ pub spec fn cannot_be_kept(campaign: Campaign, in_force: [Bool], group: [Size]) 
 // Whether the pledge of `matcher` calls for more when `source` gives more, caps aside.
 pub spec fn drives(campaign: Campaign, source: Int, matcher: Int) -> Bool {
   pledge = campaign.pledges.get(matcher) else return false
-  :matching(terms) = pledge.gift else return false
-  terms.rate.value.numerator.value() > 0 and match terms.sources {
+  :matching(offer) = pledge.offer else return false
+  offer.rate.value.numerator.value() > 0 and match offer.sources {
     :others => source != matcher
     :named(_, sponsors) => any named in sponsors { named == source }
   }

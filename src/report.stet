@@ -125,14 +125,14 @@ fn totals(outcome: Outcome) -> Text {
 
 fn promise(campaign: Campaign, pledge: Pledge) -> Text {
   var clauses = List<Text>()
-  match pledge.gift {
+  match pledge.offer {
     :lump(amount) => clauses.push("a lump sum of {amount}")
-    :matching(terms) => {
-      clauses.push("{terms.rate.text} of gifts from {whose_gifts(campaign, terms.sources)}")
-      if terms.scope?.dates is some(dates) { clauses.push("dated {dates.first} to {dates.last}") }
-      if terms.scope?.limit is some(limit) { clauses.push("first {limit} per donor") }
-      clauses.push(if terms.cap is some(cap) { "up to {cap}" } else { "with no cap" })
-      if terms.step is some(step) { clauses.push("in steps of {step}") }
+    :matching(offer) => {
+      clauses.push("{offer.rate.text} of gifts from {whose_gifts(campaign, offer.sources)}")
+      if offer.scope?.dates is some(dates) { clauses.push("dated {dates.first} to {dates.last}") }
+      if offer.scope?.limit is some(limit) { clauses.push("first {limit} per donor") }
+      clauses.push(if offer.cap is some(cap) { "up to {cap}" } else { "with no cap" })
+      if offer.step is some(step) { clauses.push("in steps of {step}") }
     }
   }
 
@@ -193,19 +193,19 @@ fn goal_line(campaign: Campaign, settlement: Settlement, sponsor: Size) -> Text 
 
 // The lines that show how a match was worked out. A lump sum has none.
 fn working(campaign: Campaign, outcome: Outcome, sponsor: Size) -> Text {
-  :matching(terms) = campaign.pledges[sponsor].gift else return ""
+  :matching(offer) = campaign.pledges[sponsor].offer else return ""
   gifts = outcome.gifts
   covered = campaign.covered(sponsor)
-  matched = gifts.in_cents(gifts.matched(covered, sponsor, terms.sources))
+  matched = gifts.in_cents(gifts.matched(covered, sponsor, offer.sources))
   left_out(campaign.coverages[sponsor])
-    + "  It matches {join_with_and(matched_gifts(campaign, gifts, terms.sources, covered, matched))}.\n"
-    + "  {arithmetic(terms, matched)}\n"
-    + rounding(terms, outcome, sponsor)
+    + "  It matches {join_with_and(matched_gifts(campaign, gifts, offer.sources, covered, matched))}.\n"
+    + "  {arithmetic(offer, matched)}\n"
+    + rounding(offer, outcome, sponsor)
 }
 
 // The line on what rounding up adds to the bill, or nothing if it adds nothing.
-fn rounding(terms: Match, outcome: Outcome, sponsor: Size) -> Text {
-  step = terms.step else return ""
+fn rounding(offer: Match, outcome: Outcome, sponsor: Size) -> Text {
+  step = offer.step else return ""
   gift = outcome.gifts.rounded_down(sponsor)
   bill = outcome.bills[sponsor]
   added = bill.distance(gift)
@@ -255,10 +255,10 @@ fn matched_gifts(
   }
 }
 
-fn arithmetic(terms: Match, matched: Ratio) -> Text {
-  share = terms.rate.value.mul(matched)
-  product = "{terms.rate.text} of {exact_text(matched)} is {exact_text(share)}"
-  if terms.cap is some(cap) and Ratio.whole(cap.cents).is_below(share) {
+fn arithmetic(offer: Match, matched: Ratio) -> Text {
+  share = offer.rate.value.mul(matched)
+  product = "{offer.rate.text} of {exact_text(matched)} is {exact_text(share)}"
+  if offer.cap is some(cap) and Ratio.whole(cap.cents).is_below(share) {
     "{product}, so the cap applies."
   } else if share.is_whole() {
     "{product}."

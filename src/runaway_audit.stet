@@ -77,10 +77,10 @@ fn is_capped_at_zero(pledge: Pledge) -> Bool { pledge.cap() is some(cap) and cap
 
 // Whether the pledge calls for money even if no other sponsor gives any, its cap aside.
 fn starts_money(pledge: Pledge, covered: Money) -> Bool {
-  :matching(terms) = pledge.gift else return true
-  terms.sources is :others | :named(true, _)
+  :matching(offer) = pledge.offer else return true
+  offer.sources is :others | :named(true, _)
     and not covered.is_zero()
-    and not terms.rate.value.is_zero()
+    and not offer.rate.value.is_zero()
 }
 
 fn is_driven_by_any(campaign: Campaign, matcher: Size, sources: Set<Size>) -> Bool {
@@ -88,8 +88,8 @@ fn is_driven_by_any(campaign: Campaign, matcher: Size, sources: Set<Size>) -> Bo
     any source in sources { drives(campaign, source, matcher) }
   }
 
-  :matching(terms) = campaign.pledges[matcher].gift else return false
-  not terms.rate.value.is_zero() and match terms.sources {
+  :matching(offer) = campaign.pledges[matcher].offer else return false
+  not offer.rate.value.is_zero() and match offer.sources {
     :others => sources.any(source => source != matcher)
     :named(_, sponsors) => sponsors.any(source => sources.has(source))
   }
@@ -153,9 +153,9 @@ fn check_upstream(campaign: Campaign, order: [Size]) -> Bool {
     is_matched = named.has(member) or (matches_all is some(matcher) and matcher != member)
     if at > 0 and not is_matched { return false }
 
-    :matching(terms) = campaign.pledges[member].gift else return false
-    if terms.rate.value.is_zero() { return false }
-    match terms.sources {
+    :matching(offer) = campaign.pledges[member].offer else return false
+    if offer.rate.value.is_zero() { return false }
+    match offer.sources {
       :others => matches_all = member
       :named(_, sponsors) => named.extend(sponsors)
     }
@@ -172,10 +172,10 @@ spec fn feeds_itself(campaign: Campaign, members: [Size], rises: Plan) -> Bool {
     and every sponsor, pledge in campaign.pledges {
       if rises.gift(sponsor) > 0 {
         members.has(sponsor)
-          and pledge.gift is :matching(terms)
-          and terms.cap is none
-          and rises.gift(sponsor) * terms.rate.value.denominator.value()
-            <= rises.matched(0, sponsor, terms.sources) * terms.rate.value.numerator.value()
+          and pledge.offer is :matching(offer)
+          and offer.cap is none
+          and rises.gift(sponsor) * offer.rate.value.denominator.value()
+            <= rises.matched(0, sponsor, offer.sources) * offer.rate.value.numerator.value()
       }
     }
 }
@@ -188,11 +188,11 @@ fn check_feeds_itself(campaign: Campaign, members: [Size], rises: Gifts) -> Bool
   group = Set.of(members)
   for sponsor, rise in rises.by_sponsor {
     if rise.is_zero() { continue }
-    :matching(terms) = campaign.pledges[sponsor].gift else return false
-    if not group.has(sponsor) or terms.cap is not none { return false }
+    :matching(offer) = campaign.pledges[sponsor].offer else return false
+    if not group.has(sponsor) or offer.cap is not none { return false }
 
-    rate = terms.rate.value
-    called_for = rises.matched(Money.zero(), sponsor, terms.sources).mul(rate.numerator)
+    rate = offer.rate.value
+    called_for = rises.matched(Money.zero(), sponsor, offer.sources).mul(rate.numerator)
     if called_for.compare(rise.mul(rate.denominator)) < 0 { return false }
   }
 

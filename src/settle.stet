@@ -67,9 +67,9 @@ pub fn settle(campaign: Campaign) -> Settlement {
 
   // No sponsor is billed above their cap.
   claim every sponsor, pledge in campaign.pledges {
-    match pledge.gift {
+    match pledge.offer {
       :lump(amount) => result.outcome.bills[sponsor].value() <= amount.value()
-      :matching(terms) => if terms.cap is some(cap) {
+      :matching(offer) => if offer.cap is some(cap) {
         result.outcome.bills[sponsor].value() <= cap.value()
       }
     }
@@ -98,7 +98,7 @@ pub fn settle(campaign: Campaign) -> Settlement {
 
   // No sponsor who set a limit is let off their bill as a runaway.
   claim every sponsor, pledge in campaign.pledges {
-    if result.is_runaway(sponsor) { pledge.gift is :matching(terms) and terms.cap is none }
+    if result.is_runaway(sponsor) { pledge.offer is :matching(offer) and offer.cap is none }
   }
 
   // Go up through the totals at which more pledges run away. Each one starts afresh, since a goal
@@ -207,10 +207,10 @@ fn is_among(groups: [List<Size>], sponsor: Size) -> Bool {
 
 // A bill in steps is a multiple of the step or else the cap, and a multiple stays as it is.
 spec fn is_fairly_rounded(pledge: Pledge, cents: Int, bill: Int) -> Bool {
-  :matching(terms) = pledge.gift else return bill == cents
-  step = terms.step else return bill == cents
+  :matching(offer) = pledge.offer else return bill == cents
+  step = offer.step else return bill == cents
   cents <= bill < cents + step.value()
-    and (bill % step.value() == 0 or (terms.cap is some(cap) and bill == cap.value()))
+    and (bill % step.value() == 0 or (offer.cap is some(cap) and bill == cap.value()))
     and (cents % step.value() != 0 or bill == cents)
 }
 

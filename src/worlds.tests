@@ -207,7 +207,7 @@ pub fn World.scaled(self, factor: Int) -> World {
   scaled
 }
 
-fn Promise.gift_text(self) -> Text {
+fn Promise.offer_text(self) -> Text {
   cap = @cap.map(amount => "{cents(amount)}") else ""
   sixths = @sixths else return "give {cap}"
   var sources: List<Text> = if @has_public { ["public"] } else { [] }
@@ -238,7 +238,7 @@ fn Promise.goal_text(self) -> Text {
 pub fn World.campaign_text(self) -> Text {
   var text = "public: {cents(@unlisted)}\n"
   for i, promise in @promises {
-    text.add("S{i}: {promise.gift_text()}{promise.goal_text()}\n")
+    text.add("S{i}: {promise.offer_text()}{promise.goal_text()}\n")
   }
 
   text

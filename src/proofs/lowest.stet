@@ -77,8 +77,8 @@ proof fn every_giver_has_excess(
   if pledge.cap() is some(cap) and other.gift(giver) >= cap.value() * other.parts_per_cent {
     // The giver pays their whole cap in the other plan, and a cap doesn't shrink.
     share_has_excess(scaling, giver, plan.parts_per_cent, other.parts_per_cent, cap.value(), 1)
-  } else if pledge.gift is :matching(terms) {
-    sources = plan.matched_sponsors(giver, terms.sources)
+  } else if pledge.offer is :matching(offer) {
+    sources = plan.matched_sponsors(giver, offer.sources)
     feeder = sources.first_where(
       source => plan.gift(source) > 0 and rank_of(ranks, source) < rank_of(ranks, giver)
     )
@@ -87,13 +87,13 @@ proof fn every_giver_has_excess(
     }
 
     public = covered_cents(campaign, giver)
-    matched_has_excess(scaling, public, giver, terms.sources)
-    rate = terms.rate.value
+    matched_has_excess(scaling, public, giver, offer.sources)
+    rate = offer.rate.value
     share_has_excess(
       scaling,
       giver,
-      plan.matched(public, giver, terms.sources),
-      other.matched(public, giver, terms.sources),
+      plan.matched(public, giver, offer.sources),
+      other.matched(public, giver, offer.sources),
       rate.numerator.value(),
       rate.denominator.value(),
     )

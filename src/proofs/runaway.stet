@@ -59,26 +59,26 @@ proof fn giver_has_excess(
   rises = scaling.plan
   plan = scaling.other
   pledge = campaign.pledges[giver]
-  if pledge.gift is :matching(terms) {
+  if pledge.offer is :matching(offer) {
     public = covered_cents(campaign, giver)
     if givers[..at].find_where(source => drives(campaign, source, giver)) is some(earlier) {
       giver_has_excess(campaign, in_force, givers, members, scaling, earlier)
-      source_is_matched(plan, giver, terms.sources, givers[earlier])
+      source_is_matched(plan, giver, offer.sources, givers[earlier])
     }
 
-    rate = terms.rate.value
-    matched_exceeds_rises(scaling, public, giver, terms.sources)
+    rate = offer.rate.value
+    matched_exceeds_rises(scaling, public, giver, offer.sources)
     if rises.gift(giver) > 0 {
       share_has_excess(
         scaling,
         giver,
-        rises.matched(0, giver, terms.sources),
-        plan.matched(public, giver, terms.sources),
+        rises.matched(0, giver, offer.sources),
+        plan.matched(public, giver, offer.sources),
         rate.numerator.value(),
         rate.denominator.value(),
       )
     } else {
-      prove rises.matched(0, giver, terms.sources) >= 0
+      prove rises.matched(0, giver, offer.sources) >= 0
       prove plan.gift(giver) > 0
     }
   }
