@@ -1,7 +1,7 @@
 // What the public gave, and what each sponsor promised. Throughout the program, a sponsor is known
 // by the position of their pledge in the campaign.
 import big { Nat }
-import ./coverage { Coverage, Scope }
+import ./coverage { Coverage, Terms }
 import ./giving { Giving }
 import ./money { Money, Step }
 import ./promises { in_steps }
@@ -31,7 +31,7 @@ pub type Offer = lump(Money) | matching(Match)
 pub data Match {
   rate: Rate,
   sources: Sources,
-  scope: Scope? = none,
+  terms: Terms? = none,
   cap: Money?,
   step: Step? = none,
 }
@@ -55,8 +55,8 @@ pub fn Campaign.new(take giving: Giving, take pledges: List<Pledge>) -> Campaign
 
   public = giving.total()
   donor_count = Nat.from_u64(u64(giving.donor_count()))
-  coverages = pledges.map(pledge => match pledge.scope() {
-    some(scope) => scope.coverage(giving)
+  coverages = pledges.map(pledge => match pledge.terms() {
+    some(terms) => terms.coverage(giving)
     none => Coverage { covered: public }
   })
 
@@ -66,8 +66,8 @@ pub fn Campaign.new(take giving: Giving, take pledges: List<Pledge>) -> Campaign
 // It covers just what the pledge's terms allow, and leaves out the rest of the public's gifts.
 spec fn is_coverage_of(coverage: Coverage, pledge: Pledge, giving: Giving) -> Bool {
   coverage.cents() == giving.cents()
-    and coverage.covered.value() == match pledge.scope() {
-      some(scope) => scope.cents_covered_of(giving)
+    and coverage.covered.value() == match pledge.terms() {
+      some(terms) => terms.cents_covered_of(giving)
       none => giving.cents()
     }
 }
@@ -98,11 +98,11 @@ pub fn Goal.least_to_meet(self) -> Nat {
   }
 }
 
-pub fn Pledge.scope(self) -> Scope? {
-  claim if @offer is :matching(offer) { result == offer.scope } else { result is none }
+pub fn Pledge.terms(self) -> Terms? {
+  claim if @offer is :matching(offer) { result == offer.terms } else { result is none }
 
   :matching(offer) = @offer else return none
-  offer.scope
+  offer.terms
 }
 
 // The most that the sponsor can be asked for. A lump sum is its own cap.

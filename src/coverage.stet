@@ -3,8 +3,8 @@ import time { Date }
 import ./giving { Donor, Giving }
 import ./money { Money }
 
-// The terms that narrow a match of the public: its dates, its limit per donor, or both.
-pub data Scope { dates: Dates?, limit: Money? }
+// What narrows a match of the public: its dates, its limit per donor, or both.
+pub data Terms { dates: Dates?, limit: Money? }
 
 // Both end days count.
 pub data Dates { first: Date, last: Date }
@@ -21,15 +21,15 @@ pub spec fn Coverage.cents(self) -> Int {
   @covered.value() + @unlisted.value() + @outside_dates.value() + @over_limit.value()
 }
 
-spec fn Scope.is_outside(self, date: Date) -> Bool {
+spec fn Terms.is_outside(self, date: Date) -> Bool {
   @dates is some(dates) and (date < dates.first or dates.last < date)
 }
 
-spec fn Scope.cents_within(self, donor: Donor) -> Int {
+spec fn Terms.cents_within(self, donor: Donor) -> Int {
   donor.gifts.sum(gift => if @is_outside(gift.date) { 0 } else { gift.amount.value() })
 }
 
-spec fn Scope.cents_covered(self, donor: Donor) -> Int {
+spec fn Terms.cents_covered(self, donor: Donor) -> Int {
   if @limit is some(limit) {
     min(@cents_within(donor), limit.value())
   } else {
@@ -38,11 +38,11 @@ spec fn Scope.cents_covered(self, donor: Donor) -> Int {
 }
 
 // Each donor's gifts within the dates, added up, as far as the limit. No `public:` line counts.
-pub spec fn Scope.cents_covered_of(self, giving: Giving) -> Int {
+pub spec fn Terms.cents_covered_of(self, giving: Giving) -> Int {
   giving.donors.sum(donor => @cents_covered(donor))
 }
 
-pub fn Scope.coverage(self, giving: Giving) -> Coverage {
+pub fn Terms.coverage(self, giving: Giving) -> Coverage {
   claim result.covered.value() == @cents_covered_of(giving)
   claim result.unlisted == giving.unlisted
   claim result.outside_dates.value()
@@ -62,7 +62,7 @@ pub fn Scope.coverage(self, giving: Giving) -> Coverage {
   sum
 }
 
-fn Scope.donor_coverage(self, donor: Donor) -> Coverage {
+fn Terms.donor_coverage(self, donor: Donor) -> Coverage {
   claim result.covered.value() == @cents_covered(donor)
   claim result.outside_dates.value() == donor.cents() - @cents_within(donor)
   claim result.unlisted.value() == 0 and result.cents() == donor.cents()
@@ -87,7 +87,7 @@ fn Scope.donor_coverage(self, donor: Donor) -> Coverage {
   }
 }
 
-fn Scope.includes(self, date: Date) -> Bool {
+fn Terms.includes(self, date: Date) -> Bool {
   dates = @dates else return true
   dates.first <= date <= dates.last
 }

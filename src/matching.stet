@@ -92,7 +92,7 @@ fn solve_for(campaign: Campaign, matchers: [Size], givers: [Size], cents: [Ratio
 // One more unknown comes last, which is the total of the sponsors' gifts.
 type Problem { cents: [Ratio], unknowns: Map<Size, Size> }
 
-// `covered` is as much of the public's money as the terms cover.
+// `covered` is as much of the public's money as is within the offer's dates and limit per donor.
 fn Problem.match_equation(self, offer: Match, covered: Ratio) -> Equation {
   rate = offer.rate.value
   match offer.sources {

@@ -8,7 +8,7 @@ import scan { ParseError, Scanner }
 import time { Date }
 import unicode
 import ./campaign { Campaign, Comparison, Offer, Goal, Match, Measure, Pledge, Rate, Sources }
-import ./coverage { Dates, Scope }
+import ./coverage { Dates, Terms }
 import ./donor_list { read_donors }
 import ./giving { Giving }
 import ./line_ends { is_odd_line_end, odd_line_end_message }
@@ -113,7 +113,7 @@ fn read_pledge(edit line: Scanner, sponsor: Str, roster: Roster) -> Pledge {
 }
 
 fn needs_list(pledge: Pledge) -> Bool {
-  pledge.scope() is not none or pledge.goal?.measure == :donors
+  pledge.terms() is not none or pledge.goal?.measure == :donors
 }
 
 fn read_goal(edit line: Scanner) -> Goal {
@@ -141,11 +141,11 @@ fn read_match(edit line: Scanner, sponsor: Str, roster: Roster) -> Match {
   rate = read_rate(edit line)
   if not eat_phrase(edit line, "of") { fail line.error("expected 'of', as in '50% of others'") }
   sources = read_sources(edit line, sponsor, roster)
-  scope_start = token_start(edit line)
-  scope = read_scope(edit line)
-  if scope is not none and sources is :named(false, _) {
+  terms_start = token_start(edit line)
+  terms = read_terms(edit line)
+  if terms is not none and sources is :named(false, _) {
     fail line.error_at(
-      scope_start,
+      terms_start,
       "only a match of the public can have dates or a limit per donor",
     )
   }
@@ -156,7 +156,7 @@ fn read_match(edit line: Scanner, sponsor: Str, roster: Roster) -> Match {
 
   // A spare comma has to touch a number, but may stand apart from the sources or the terms.
   if cap is none and step is none { _ = line.skip_to_token() }
-  Match { rate, sources, scope, cap, step }
+  Match { rate, sources, terms, cap, step }
 }
 
 fn read_step(edit line: Scanner) -> Step {
@@ -165,11 +165,11 @@ fn read_step(edit line: Scanner) -> Step {
 }
 
 // Returns none if no term comes next.
-fn read_scope(edit line: Scanner) -> Scope? {
+fn read_terms(edit line: Scanner) -> Terms? {
   dates: Dates? = if eat_clause(edit line, "dated") { read_dates(edit line) } else { none }
   limit: Money? = if eat_clause(edit line, "first") { read_limit(edit line) } else { none }
   if dates is none and limit is none { return none }
-  Scope { dates, limit }
+  Terms { dates, limit }
 }
 
 fn read_dates(edit line: Scanner) -> Dates {

@@ -216,14 +216,14 @@ test "donors reach a whole number of 1 or more" {
 
 test "a match may have dates, a limit per donor or both, if there's a list" {
   dates = Dates { first: day(0), last: day(3) }
-  (terms, scope) = each(
-    (", dated 2026-12-29 to 2027-01-01", Scope { dates, limit: none }),
-    (",first 1,000 per donor", Scope { dates: none, limit: cents(100_000) }),
-    (" , dated 2026-12-29 to 2027-01-01, first 0 per donor", Scope { dates, limit: cents(0) }),
+  (clauses, terms) = each(
+    (", dated 2026-12-29 to 2027-01-01", Terms { dates, limit: none }),
+    (",first 1,000 per donor", Terms { dates: none, limit: cents(100_000) }),
+    (" , dated 2026-12-29 to 2027-01-01, first 0 per donor", Terms { dates, limit: cents(0) }),
   )
   rest = each("", " up to 5", ", up to 5", " once total reaches 5", ", once total reaches 5")
-  text = "A: match 5% of {each("others", "public", "public + First")}{terms}{rest}\nFirst: give 1"
-  expect read_campaign(text, no_gifts).pledges[0].scope() == scope
+  text = "A: match 5% of {each("others", "public", "public + First")}{clauses}{rest}\nFirst: give 1"
+  expect read_campaign(text, no_gifts).pledges[0].terms() == terms
   expect complaint(text) == "1:1: this pledge needs a list of gifts, from --gifts"
 }
 

@@ -1,4 +1,4 @@
-// What the pledges mean, in the terms that claims use. None of this is run.
+// What the pledges mean, in the words that claims use. None of this is run.
 import ./campaign { Campaign, Goal, Pledge, Sources }
 
 // A gift for each sponsor. Any fractions of a cent can be written this way.

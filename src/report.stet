@@ -129,8 +129,8 @@ fn promise(campaign: Campaign, pledge: Pledge) -> Text {
     :lump(amount) => clauses.push("a lump sum of {amount}")
     :matching(offer) => {
       clauses.push("{offer.rate.text} of gifts from {whose_gifts(campaign, offer.sources)}")
-      if offer.scope?.dates is some(dates) { clauses.push("dated {dates.first} to {dates.last}") }
-      if offer.scope?.limit is some(limit) { clauses.push("first {limit} per donor") }
+      if offer.terms?.dates is some(dates) { clauses.push("dated {dates.first} to {dates.last}") }
+      if offer.terms?.limit is some(limit) { clauses.push("first {limit} per donor") }
       clauses.push(if offer.cap is some(cap) { "up to {cap}" } else { "with no cap" })
       if offer.step is some(step) { clauses.push("in steps of {step}") }
     }
