@@ -2,14 +2,14 @@
 part proofs/lowest
 
 import ./campaign { Campaign, Sources }
-import ./gifts { Gifts }
+import ./sponsor_gifts { SponsorGifts }
 import ./promises { Plan, covered_cents, matches_public }
 import ./proofs/scaling {
   Scaling, excesses_add_up, most_shrunk, none_shrinks_more, share_has_excess,
 }
 
 // `givers` is the order in which money is said to reach the sponsors.
-pub fn approves(campaign: Campaign, in_force: [Bool], gifts: Gifts, givers: [Size]) -> Bool {
+pub fn approves(campaign: Campaign, in_force: [Bool], gifts: SponsorGifts, givers: [Size]) -> Bool {
   claim if result {
     gifts.plan().is_consistent(campaign, in_force) and gifts.plan().is_lowest(campaign, in_force)
   }
@@ -39,7 +39,12 @@ spec fn is_fed(campaign: Campaign, plan: Plan, ranks: [Size], sponsor: Int) -> B
 
 spec fn rank_of(ranks: [Size], sponsor: Int) -> Int { ranks.get(sponsor) else 0 }
 
-fn has_earlier_source(campaign: Campaign, gifts: Gifts, ranks: [Size], sponsor: Size) -> Bool {
+fn has_earlier_source(
+  campaign: Campaign,
+  gifts: SponsorGifts,
+  ranks: [Size],
+  sponsor: Size,
+) -> Bool {
   claim if result { is_fed(campaign, gifts.plan(), ranks, sponsor) }
 
   :matching(offer) = campaign.pledges[sponsor].offer else return true
@@ -63,7 +68,7 @@ fn has_earlier_source(campaign: Campaign, gifts: Gifts, ranks: [Size], sponsor: 
   false
 }
 
-fn is_consistent(campaign: Campaign, in_force: [Bool], gifts: Gifts) -> Bool {
+fn is_consistent(campaign: Campaign, in_force: [Bool], gifts: SponsorGifts) -> Bool {
   claim result == gifts.plan().is_consistent(campaign, in_force)
 
   count = campaign.pledges.size
@@ -82,7 +87,7 @@ fn is_consistent(campaign: Campaign, in_force: [Bool], gifts: Gifts) -> Bool {
   true
 }
 
-fn is_as_promised(campaign: Campaign, gifts: Gifts, sponsor: Size) -> Bool {
+fn is_as_promised(campaign: Campaign, gifts: SponsorGifts, sponsor: Size) -> Bool {
   proved require sponsor < campaign.pledges.size and sponsor < gifts.by_sponsor.size
 
   claim result

@@ -1,7 +1,7 @@
 import ./helpers { fraction, no_gifts }
 import ./parse { read_campaign }
 
-fn gifts_of(cents: [Int]) -> Gifts { Gifts(cents.map(amount => fraction(amount))) }
+fn gifts_of(cents: [Int]) -> SponsorGifts { SponsorGifts(cents.map(amount => fraction(amount))) }
 
 test "a gift that's a cent too high or too low is caught" {
   campaign = read_campaign("public: 1\nA: match 50% of others\nB: match 50% of others up to 0.60")

@@ -2,25 +2,25 @@
 // by the position of their pledge in the campaign.
 import big { Nat }
 import ./coverage { Coverage, Terms }
-import ./giving { Giving }
+import ./public_gifts { PublicGifts }
 import ./money { Money, Step }
 import ./promises { in_steps }
 import ./ratio { Ratio }
 
 // A list can be long, so it's added up just once.
 pub type Campaign {
-  pub readonly giving: Giving,
+  pub readonly public_gifts: PublicGifts,
   pub readonly pledges: List<Pledge>,
   pub readonly public: Money,
   pub readonly donor_count: Nat,
   // For each sponsor, what their terms leave of the public's gifts. With no terms, that's all.
   pub readonly coverages: List<Coverage>,
 }
-  claim @public.value() == @giving.cents()
-  claim @donor_count.value() == @giving.paying_donors()
+  claim @public.value() == @public_gifts.cents()
+  claim @donor_count.value() == @public_gifts.paying_donors()
   claim @coverages.size == @pledges.size
   claim every sponsor, coverage in @coverages {
-    is_coverage_of(coverage, @pledges[sponsor], @giving)
+    is_coverage_of(coverage, @pledges[sponsor], @public_gifts)
   }
 
 pub data Pledge { sponsor: Text, offer: Offer, goal: Goal? }
@@ -50,25 +50,25 @@ pub type Measure = total | public | donors
 
 pub type Comparison = reaches | passes
 
-pub fn Campaign.new(take giving: Giving, take pledges: List<Pledge>) -> Campaign {
-  claim result.giving == giving and result.pledges == pledges
+pub fn Campaign.new(take public_gifts: PublicGifts, take pledges: List<Pledge>) -> Campaign {
+  claim result.public_gifts == public_gifts and result.pledges == pledges
 
-  public = giving.total()
-  donor_count = Nat.from_u64(u64(giving.donor_count()))
+  public = public_gifts.total()
+  donor_count = Nat.from_u64(u64(public_gifts.donor_count()))
   coverages = pledges.map(pledge => match pledge.terms() {
-    some(terms) => terms.coverage(giving)
+    some(terms) => terms.coverage(public_gifts)
     none => Coverage { covered: public }
   })
 
-  Campaign { giving, pledges, public, donor_count, coverages }
+  Campaign { public_gifts, pledges, public, donor_count, coverages }
 }
 
 // It covers just what the pledge's terms allow, and leaves out the rest of the public's gifts.
-spec fn is_coverage_of(coverage: Coverage, pledge: Pledge, giving: Giving) -> Bool {
-  coverage.cents() == giving.cents()
+spec fn is_coverage_of(coverage: Coverage, pledge: Pledge, public_gifts: PublicGifts) -> Bool {
+  coverage.cents() == public_gifts.cents()
     and coverage.covered.value() == match pledge.terms() {
-      some(terms) => terms.cents_covered_of(giving)
-      none => giving.cents()
+      some(terms) => terms.cents_covered_of(public_gifts)
+      none => public_gifts.cents()
     }
 }
 

@@ -1,6 +1,6 @@
 // How much of the public's money a match covers, given its terms.
 import time { Date }
-import ./giving { Donor, Giving }
+import ./public_gifts { Donor, PublicGifts }
 import ./money { Money }
 
 // What narrows a match of the public: its dates, its limit per donor, or both.
@@ -38,21 +38,21 @@ spec fn Terms.cents_covered(self, donor: Donor) -> Int {
 }
 
 // Each donor's gifts within the dates, added up, as far as the limit. No `public:` line counts.
-pub spec fn Terms.cents_covered_of(self, giving: Giving) -> Int {
-  giving.donors.sum(donor => @cents_covered(donor))
+pub spec fn Terms.cents_covered_of(self, public_gifts: PublicGifts) -> Int {
+  public_gifts.donors.sum(donor => @cents_covered(donor))
 }
 
-pub fn Terms.coverage(self, giving: Giving) -> Coverage {
-  claim result.covered.value() == @cents_covered_of(giving)
-  claim result.unlisted == giving.unlisted
+pub fn Terms.coverage(self, public_gifts: PublicGifts) -> Coverage {
+  claim result.covered.value() == @cents_covered_of(public_gifts)
+  claim result.unlisted == public_gifts.unlisted
   claim result.outside_dates.value()
-    == giving.donors.sum(donor => donor.cents() - @cents_within(donor))
+    == public_gifts.donors.sum(donor => donor.cents() - @cents_within(donor))
 
   // What it covers and what it leaves out sum to the public's gifts.
-  claim result.cents() == giving.cents()
+  claim result.cents() == public_gifts.cents()
 
-  var sum = Coverage { unlisted: giving.unlisted }
-  for donor in giving.donors {
+  var sum = Coverage { unlisted: public_gifts.unlisted }
+  for donor in public_gifts.donors {
     part = @donor_coverage(donor)
     sum.covered = sum.covered.add(part.covered)
     sum.outside_dates = sum.outside_dates.add(part.outside_dates)

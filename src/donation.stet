@@ -72,9 +72,9 @@ pub fn Forecast.new(
 fn with_donation(campaign: Campaign, donation: Money, day: Date?) -> Campaign {
   claim result.pledges == campaign.pledges
   claim result.public.value() == campaign.public.value() + donation.value()
-  claim result.giving.adds_donation(campaign.giving, donation, day)
+  claim result.public_gifts.adds_donation(campaign.public_gifts, donation, day)
 
-  Campaign(campaign.giving.with_donation(donation, day), campaign.pledges)
+  Campaign(campaign.public_gifts.with_donation(donation, day), campaign.pledges)
 }
 
 spec fn Forecast.compares(self, before: Settlement, after: Settlement) -> Bool {

@@ -2,7 +2,7 @@
 import csv
 import time { Date }
 import unicode
-import ./giving { DatedGift, Donor }
+import ./public_gifts { DatedGift, Donor }
 import ./line_ends { is_odd_line_end, odd_line_end_message }
 import ./money { Money }
 import ./names { name_key, tidy_name }

@@ -90,7 +90,7 @@ fn main() -> u8 {
     })
   }
 
-  day = options.on else campaign.giving.latest_date()
+  day = options.on else campaign.public_gifts.latest_date()
   if list is not none and day is none {
     return complain(bad_option, "the list has no gifts, so --on has to date the next donation")
   }

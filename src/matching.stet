@@ -1,7 +1,7 @@
 // Finds the lowest gifts that keep a given set of pledges.
 import ./campaign { Campaign, Match }
 import ./flow { Circle, Flow }
-import ./gifts { Gifts }
+import ./sponsor_gifts { SponsorGifts }
 import ./linear { Equation }
 import ./ratio { Ratio }
 
@@ -32,7 +32,7 @@ pub fn find_runaways(campaign: Campaign, flow: Flow) -> List<Runaway> {
 //
 // That ends at the lowest outcome because those whom no money reaches are held at zero, and among
 // the rest only one outcome is consistent.
-pub fn lowest_gifts(campaign: Campaign, flow: Flow) -> Gifts {
+pub fn lowest_gifts(campaign: Campaign, flow: Flow) -> SponsorGifts {
   var cents = List.filled(campaign.pledges.size, Ratio.zero()), below_cap = Set<Size>()
   for sponsor in flow.givers {
     if campaign.pledges[sponsor].cap() is some(cap) {
@@ -52,7 +52,7 @@ pub fn lowest_gifts(campaign: Campaign, flow: Flow) -> Gifts {
 
     for index, sponsor in matchers { cents[sponsor] = shares[index] }
 
-    gifts = Gifts(cents)
+    gifts = SponsorGifts(cents)
     short = flow.givers.filter(sponsor => {
       not below_cap.has(sponsor) and falls_short(campaign, gifts, sponsor)
     })
@@ -63,7 +63,7 @@ pub fn lowest_gifts(campaign: Campaign, flow: Flow) -> Gifts {
 }
 
 // Whether the sponsor's match comes to less than they're giving.
-fn falls_short(campaign: Campaign, gifts: Gifts, sponsor: Size) -> Bool {
+fn falls_short(campaign: Campaign, gifts: SponsorGifts, sponsor: Size) -> Bool {
   :matching(offer) = campaign.pledges[sponsor].offer else return false
   rate = offer.rate.value
   share = gifts.matched(campaign.covered(sponsor), sponsor, offer.sources).mul(rate.numerator)

@@ -7,7 +7,7 @@ fn list_of(donors: [Str]) -> List<u8> {
 }
 
 // Returns none if a list of these names is refused.
-fn count_donors(names: [Str]) -> Size? { accepted("", list_of(names))?.giving.donors.size }
+fn count_donors(names: [Str]) -> Size? { accepted("", list_of(names))?.public_gifts.donors.size }
 
 // Whether the names are taken for one, in each place where names are compared.
 fn verdicts(a: Str, b: Str) -> List<Bool> {

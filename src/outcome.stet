@@ -2,14 +2,14 @@
 import ./audit
 import ./campaign { Campaign, Pledge }
 import ./flow { Flow }
-import ./gifts { Gifts }
+import ./sponsor_gifts { SponsorGifts }
 import ./matching
 import ./money { Money }
 import ./promises { is_goal_met }
 
 pub type Outcome {
   pub readonly in_force: List<Bool>,
-  pub readonly gifts: Gifts,
+  pub readonly sponsor_gifts: SponsorGifts,
   // Each gift rounded down, so that nobody pays even part of a cent more than they promised, and
   // then up, if they promised to pay in steps.
   pub readonly bills: List<Money>,
@@ -17,7 +17,7 @@ pub type Outcome {
   pub readonly sponsors_total: Money,
   pub readonly total: Money,
 }
-  claim @bills.size == @gifts.by_sponsor.size
+  claim @bills.size == @sponsor_gifts.by_sponsor.size
   // The bills sum to the announced totals.
   claim @sponsors_total.value() == @bills.sum(bill => bill.value())
   claim @total.value() == @public.value() + @sponsors_total.value()
@@ -26,9 +26,11 @@ pub type Outcome {
 // Each bill is its gift, rounded as its pledge says.
 pub spec fn Outcome.follows_from(self, campaign: Campaign) -> Bool {
   @public == campaign.public
-    and @gifts.plan().is_consistent(campaign, @in_force)
-    and @gifts.plan().is_lowest(campaign, @in_force)
-    and every sponsor, bill in @bills { bill.value() == @gifts.plan().bill(campaign, sponsor) }
+    and @sponsor_gifts.plan().is_consistent(campaign, @in_force)
+    and @sponsor_gifts.plan().is_lowest(campaign, @in_force)
+    and every sponsor, bill in @bills {
+      bill.value() == @sponsor_gifts.plan().bill(campaign, sponsor)
+    }
 }
 
 // The pledges in force mustn't have a runaway among them.
@@ -44,8 +46,10 @@ pub fn Outcome.new(campaign: Campaign, in_force: [Bool]) -> Outcome {
   Outcome.of_gifts(campaign, in_force, gifts)
 }
 
-fn Outcome.of_gifts(campaign: Campaign, in_force: [Bool], take gifts: Gifts) -> Outcome {
-  claim result.in_force == in_force and result.gifts == gifts and result.public == campaign.public
+fn Outcome.of_gifts(campaign: Campaign, in_force: [Bool], take gifts: SponsorGifts) -> Outcome {
+  claim result.in_force == in_force
+    and result.sponsor_gifts == gifts
+    and result.public == campaign.public
   claim every sponsor, bill in result.bills { bill.value() == gifts.plan().bill(campaign, sponsor) }
 
   var bills = List<Money>(), sponsors_total = Money.zero()
@@ -57,7 +61,7 @@ fn Outcome.of_gifts(campaign: Campaign, in_force: [Bool], take gifts: Gifts) -> 
 
   public = campaign.public
   total = public.add(sponsors_total)
-  Outcome { in_force, gifts, bills, public, sponsors_total, total }
+  Outcome { in_force, sponsor_gifts: gifts, bills, public, sponsors_total, total }
 }
 
 // What counts toward a goal is money that's really billed, and not the exact gifts.

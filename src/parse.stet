@@ -10,7 +10,7 @@ import unicode
 import ./campaign { Campaign, Comparison, Offer, Goal, Match, Measure, Pledge, Rate, Sources }
 import ./coverage { Dates, Terms }
 import ./donor_list { read_donors }
-import ./giving { Giving }
+import ./public_gifts { PublicGifts }
 import ./line_ends { is_odd_line_end, odd_line_end_message }
 import ./money { Money, Step, is_well_grouped }
 import ./names { name_key, tidy_name }
@@ -33,10 +33,10 @@ pub fn read_campaign(text: Str, list: [u8]? = none) -> Campaign {
     if not is_public(name) { roster.enroll(name, line) }
   })
 
-  var giving = Giving { unlisted: Money.zero() }, pledges = List<Pledge>()
+  var public_gifts = PublicGifts { unlisted: Money.zero() }, pledges = List<Pledge>()
   for_each_entry(text, (name, edit line) => {
     if is_public(name) {
-      giving.unlisted = giving.unlisted.add(read_amount(edit line))
+      public_gifts.unlisted = public_gifts.unlisted.add(read_amount(edit line))
       skip_spare_comma(edit line)
     } else {
       pledge = read_pledge(edit line, name, roster)
@@ -53,10 +53,10 @@ pub fn read_campaign(text: Str, list: [u8]? = none) -> Campaign {
   })
 
   if list is some(csv) {
-    giving.donors = read_donors(csv, Set.of(roster.positions.keys()))
+    public_gifts.donors = read_donors(csv, Set.of(roster.positions.keys()))
   }
 
-  Campaign(giving, pledges)
+  Campaign(public_gifts, pledges)
 }
 
 // Calls `handle` for each line that isn't blank or a comment, with the name before its colon and a

@@ -17,7 +17,7 @@ fn complaint(text: Str, list: [u8]? = none) -> Text {
 
 test "public gifts add up, past comments, blank lines and a byte-order mark" {
   expect read_campaign("\u{feff}# Gala\r\npublic: 1,000\r\n\r\n  Public : 0.50\r\n")
-    == Campaign(Giving { unlisted: cents(100_050) }, [])
+    == Campaign(PublicGifts { unlisted: cents(100_050) }, [])
   expect read_campaign("").public == cents(0)
 }
 

@@ -3,7 +3,7 @@ import big { Nat }
 import unicode
 import ./campaign { Campaign, Goal, Match, Pledge, Sources }
 import ./coverage { Coverage }
-import ./gifts { Gifts }
+import ./sponsor_gifts { SponsorGifts }
 import ./money { Money, exact_text, spelled }
 import ./outcome { Outcome }
 import ./promises { is_enough, measured }
@@ -194,7 +194,7 @@ fn goal_line(campaign: Campaign, settlement: Settlement, sponsor: Size) -> Text 
 // The lines that show how a match was worked out. A lump sum has none.
 fn working(campaign: Campaign, outcome: Outcome, sponsor: Size) -> Text {
   :matching(offer) = campaign.pledges[sponsor].offer else return ""
-  gifts = outcome.gifts
+  gifts = outcome.sponsor_gifts
   covered = campaign.covered(sponsor)
   matched = gifts.in_cents(gifts.matched(covered, sponsor, offer.sources))
   left_out(campaign.coverages[sponsor])
@@ -206,7 +206,7 @@ fn working(campaign: Campaign, outcome: Outcome, sponsor: Size) -> Text {
 // The line on what rounding up adds to the bill, or nothing if it adds nothing.
 fn rounding(offer: Match, outcome: Outcome, sponsor: Size) -> Text {
   step = offer.step else return ""
-  gift = outcome.gifts.rounded_down(sponsor)
+  gift = outcome.sponsor_gifts.rounded_down(sponsor)
   bill = outcome.bills[sponsor]
   added = bill.distance(gift)
   if added.is_zero() { return "" }
@@ -231,7 +231,7 @@ fn left_out(coverage: Coverage) -> Text {
 // Breaks the `matched` cents down by who gave them.
 fn matched_gifts(
   campaign: Campaign,
-  gifts: Gifts,
+  gifts: SponsorGifts,
   sources: Sources,
   covered: Money,
   matched: Ratio,

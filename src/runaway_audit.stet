@@ -3,7 +3,7 @@ part proofs/runaway
 
 import ./campaign { Campaign, Pledge, Sources }
 import ./flow { Circle }
-import ./gifts { Gifts }
+import ./sponsor_gifts { SponsorGifts }
 import ./matching { Runaway }
 import ./money { Money }
 import ./promises {
@@ -33,7 +33,7 @@ pub fn approves(campaign: Campaign, in_force: [Bool], runaways: [Runaway], giver
 
     var cents = List.filled(campaign.pledges.size, Ratio.zero())
     for index, member in members { cents[member] = runaway.rises[index] }
-    rises = Gifts(cents)
+    rises = SponsorGifts(cents)
     if not check_feeds_itself(campaign, members, rises) { return false }
     proof fed_rise_never_ends(campaign, in_force, givers, members, rises.plan())
   }
@@ -180,7 +180,7 @@ spec fn feeds_itself(campaign: Campaign, members: [Size], rises: Plan) -> Bool {
     }
 }
 
-fn check_feeds_itself(campaign: Campaign, members: [Size], rises: Gifts) -> Bool {
+fn check_feeds_itself(campaign: Campaign, members: [Size], rises: SponsorGifts) -> Bool {
   proved require rises.by_sponsor.size == campaign.pledges.size
 
   claim if result { feeds_itself(campaign, members, rises.plan()) }

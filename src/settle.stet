@@ -79,7 +79,7 @@ pub fn settle(campaign: Campaign) -> Settlement {
   claim every sponsor, pledge in campaign.pledges {
     is_fairly_rounded(
       pledge,
-      result.outcome.gifts.plan().whole_cents(sponsor),
+      result.outcome.sponsor_gifts.plan().whole_cents(sponsor),
       result.outcome.bills[sponsor].value(),
     )
   } by {
@@ -89,7 +89,7 @@ pub fn settle(campaign: Campaign) -> Settlement {
   // Whoever is named as a runaway is unbilled, and gives nothing for anyone to match.
   claim every sponsor, bill in result.outcome.bills {
     if result.is_runaway(sponsor) {
-      bill.value() == 0 and result.outcome.gifts.plan().gift(sponsor) == 0
+      bill.value() == 0 and result.outcome.sponsor_gifts.plan().gift(sponsor) == 0
     }
   }
 
@@ -299,7 +299,9 @@ spec fn Settlement.leaves_nobody_out(self, campaign: Campaign) -> Bool {
 // Nobody gives less in any plan that honors every promise, whichever goals that plan meets.
 spec fn Settlement.is_lowest(self, campaign: Campaign) -> Bool {
   every other: Plan {
-    if honors_every_promise(other, campaign, @runaways) { @outcome.gifts.plan().is_at_most(other) }
+    if honors_every_promise(other, campaign, @runaways) {
+      @outcome.sponsor_gifts.plan().is_at_most(other)
+    }
   }
 }
 

@@ -22,8 +22,8 @@ proof fn more_pledges_lower_no_bill(campaign: Campaign, earlier: Outcome, later:
   claim earlier.bills.size == later.bills.size
   claim every sponsor, bill in earlier.bills { bill.value() <= later.bills[sponsor].value() }
 
-  low = earlier.gifts.plan()
-  high = later.gifts.plan()
+  low = earlier.sponsor_gifts.plan()
+  high = later.sponsor_gifts.plan()
   prove high.keeps_pledges(campaign, earlier.in_force)
   prove every sponsor in 0..earlier.bills.size {
     low.bill(campaign, sponsor) <= high.bill(campaign, sponsor)
@@ -53,8 +53,8 @@ pub proof fn more_public_money_lowers_no_bill(
   }
 
   if high.names_no_more_than(low) {
-    lower = low.outcome.gifts.plan()
-    higher = high.outcome.gifts.plan()
+    lower = low.outcome.sponsor_gifts.plan()
+    higher = high.outcome.sponsor_gifts.plan()
     first_bills_add_up(poorer, high.outcome, high.outcome.bills.size)
     prove higher.billed_cents(poorer) == high.outcome.sponsors_total.value()
     prove every sponsor in 0..poorer.pledges.size {
@@ -120,7 +120,7 @@ proof fn triggered_pledges_bind_every_plan(
 }
 
 proof fn first_bills_are_no_higher(campaign: Campaign, outcome: Outcome, other: Plan, count: Int) {
-  require other.is_well_formed(campaign) and outcome.gifts.plan().is_at_most(other)
+  require other.is_well_formed(campaign) and outcome.sponsor_gifts.plan().is_at_most(other)
   require outcome.follows_from(campaign) and 0 <= count <= outcome.bills.size
 
   claim outcome.bills[..count].sum(bill => bill.value())
@@ -129,7 +129,7 @@ proof fn first_bills_are_no_higher(campaign: Campaign, outcome: Outcome, other: 
   if count > 0 {
     last = count - 1
     first_bills_are_no_higher(campaign, outcome, other, last)
-    bills_keep_order(campaign, outcome.gifts.plan(), other, last)
+    bills_keep_order(campaign, outcome.sponsor_gifts.plan(), other, last)
   }
 }
 

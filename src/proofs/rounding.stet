@@ -26,11 +26,11 @@ proof fn rounding_keeps_order(a: Int, b: Int, c: Int, d: Int) {
 proof fn first_bills_add_up(campaign: Campaign, outcome: Outcome, count: Int) {
   require 0 <= count <= outcome.bills.size
   require every sponsor, bill in outcome.bills {
-    bill.value() == outcome.gifts.plan().bill(campaign, sponsor)
+    bill.value() == outcome.sponsor_gifts.plan().bill(campaign, sponsor)
   }
 
   claim outcome.bills[..count].sum(bill => bill.value())
-    == range_list(0, count).sum(sponsor => outcome.gifts.plan().bill(campaign, sponsor))
+    == range_list(0, count).sum(sponsor => outcome.sponsor_gifts.plan().bill(campaign, sponsor))
 
   if count > 0 { first_bills_add_up(campaign, outcome, count - 1) }
 }
@@ -38,7 +38,7 @@ proof fn first_bills_add_up(campaign: Campaign, outcome: Outcome, count: Int) {
 proof fn bill_is_fairly_rounded(campaign: Campaign, outcome: Outcome, sponsor: Size) {
   require outcome.follows_from(campaign) and sponsor < campaign.pledges.size
 
-  spec cents = outcome.gifts.plan().whole_cents(sponsor)
+  spec cents = outcome.sponsor_gifts.plan().whole_cents(sponsor)
   claim is_fairly_rounded(campaign.pledges[sponsor], cents, outcome.bills[sponsor].value())
 
   steps_are_fair(campaign.pledges[sponsor], cents)
