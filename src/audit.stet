@@ -2,11 +2,11 @@
 part proofs/lowest
 
 import ./campaign { Campaign, Sources }
-import ./sponsor_gifts { SponsorGifts }
 import ./promises { Plan, covered_cents, matches_public }
 import ./proofs/scaling {
   Scaling, excesses_add_up, most_shrunk, none_shrinks_more, share_has_excess,
 }
+import ./sponsor_gifts { SponsorGifts }
 
 // `givers` is the order in which money is said to reach the sponsors.
 pub fn approves(campaign: Campaign, in_force: [Bool], gifts: SponsorGifts, givers: [Size]) -> Bool {

@@ -2,9 +2,9 @@
 // by the position of their pledge in the campaign.
 import big { Nat }
 import ./coverage { Coverage, Terms }
-import ./public_gifts { PublicGifts }
 import ./money { Money, Step }
 import ./promises { in_steps }
+import ./public_gifts { PublicGifts }
 import ./ratio { Ratio }
 
 // A list can be long, so it's added up just once.

@@ -1,7 +1,7 @@
 // How much of the public's money a match covers, given its terms.
 import time { Date }
-import ./public_gifts { Donor, PublicGifts }
 import ./money { Money }
+import ./public_gifts { Donor, PublicGifts }
 
 // What narrows a match of the public: its dates, its limit per donor, or both.
 pub data Terms { dates: Dates?, limit: Money? }

@@ -1,6 +1,6 @@
 import random
-import ./public_gifts { DatedGift }
 import ./helpers { cents, day }
+import ./public_gifts { DatedGift }
 
 // Each gift is a day and a number of cents.
 fn donor(gifts: [(Int, Int)]) -> Donor {

@@ -2,10 +2,10 @@
 import csv
 import time { Date }
 import unicode
-import ./public_gifts { DatedGift, Donor }
 import ./line_ends { is_odd_line_end, odd_line_end_message }
 import ./money { Money }
 import ./names { name_key, tidy_name }
+import ./public_gifts { DatedGift, Donor }
 
 pub data ListError { line: Int, message: Text }
 

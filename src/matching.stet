@@ -1,28 +1,9 @@
 // Finds the lowest gifts that keep a given set of pledges.
 import ./campaign { Campaign, Match }
-import ./flow { Circle, Flow }
-import ./sponsor_gifts { SponsorGifts }
+import ./flow { Flow }
 import ./linear { Equation }
 import ./ratio { Ratio }
-
-// A group of uncapped pledges that would drive each other up forever. If each member's gift goes up
-// by their rise, their pledge calls for at least that much more again. The rises are in the order
-// of the circle's members.
-pub data Runaway { circle: Circle, rises: List<Ratio> }
-
-// Whether a circle runs away depends only on its rates, once any money reaches it.
-pub fn find_runaways(campaign: Campaign, flow: Flow) -> List<Runaway> {
-  zeros = List.filled(campaign.pledges.size, Ratio.zero())
-  var runaways = List<Runaway>()
-  for circle in flow.uncapped_circles(campaign) {
-    members = circle.members()
-    _ = solve_for(campaign, members, members, zeros) catch divergence {
-      runaways.push(Runaway { circle, rises: divergence.rises[..members.size] })
-    }
-  }
-
-  runaways
-}
+import ./sponsor_gifts { SponsorGifts }
 
 // The flow mustn't have a runaway.
 //
@@ -72,7 +53,12 @@ fn falls_short(campaign: Campaign, gifts: SponsorGifts, sponsor: Size) -> Bool {
 
 // Returns the exact share of each matcher, ignoring their caps, if the other givers give `cents`.
 // Fails with a Divergence if they would drive each other up forever.
-fn solve_for(campaign: Campaign, matchers: [Size], givers: [Size], cents: [Ratio]) -> List<Ratio> {
+pub fn solve_for(
+  campaign: Campaign,
+  matchers: [Size],
+  givers: [Size],
+  cents: [Ratio],
+) -> List<Ratio> {
   var unknowns = Map<Size, Size>()
   for unknown, sponsor in matchers { unknowns[sponsor] = unknown }
   problem = Problem { cents, unknowns }

@@ -2,10 +2,10 @@
 import ./audit
 import ./campaign { Campaign, Pledge }
 import ./flow { Flow }
-import ./sponsor_gifts { SponsorGifts }
 import ./matching
 import ./money { Money }
 import ./promises { is_goal_met }
+import ./sponsor_gifts { SponsorGifts }
 
 pub type Outcome {
   pub readonly in_force: List<Bool>,

@@ -10,10 +10,10 @@ import unicode
 import ./campaign { Campaign, Comparison, Offer, Goal, Match, Measure, Pledge, Rate, Sources }
 import ./coverage { Dates, Terms }
 import ./donor_list { read_donors }
-import ./public_gifts { PublicGifts }
 import ./line_ends { is_odd_line_end, odd_line_end_message }
 import ./money { Money, Step, is_well_grouped }
 import ./names { name_key, tidy_name }
+import ./public_gifts { PublicGifts }
 import ./ratio { Ratio }
 
 const letters = ascii_set_where(c => c.is_letter())

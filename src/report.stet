@@ -3,12 +3,12 @@ import big { Nat }
 import unicode
 import ./campaign { Campaign, Goal, Match, Pledge, Sources }
 import ./coverage { Coverage }
-import ./sponsor_gifts { SponsorGifts }
 import ./money { Money, exact_text, spelled }
 import ./outcome { Outcome }
 import ./promises { is_enough, measured }
 import ./ratio { Ratio }
 import ./settle { Settlement }
+import ./sponsor_gifts { SponsorGifts }
 
 // Each sponsor's bill with its reasons, then any runaways, and then the totals.
 pub fn statement(campaign: Campaign, settlement: Settlement) -> Text {

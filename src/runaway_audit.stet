@@ -3,8 +3,6 @@ part proofs/runaway
 
 import ./campaign { Campaign, Pledge, Sources }
 import ./flow { Circle }
-import ./sponsor_gifts { SponsorGifts }
-import ./matching { Runaway }
 import ./money { Money }
 import ./promises {
   Plan, cannot_be_kept, covered_cents, drives, is_circle, is_driven_by_the_rest, is_uncapped_match,
@@ -14,6 +12,8 @@ import ./proofs/scaling {
   Scaling, excesses_add_up, most_shrunk, none_shrinks_more, share_has_excess,
 }
 import ./ratio { Ratio }
+import ./runaways { Runaway }
+import ./sponsor_gifts { SponsorGifts }
 
 // `givers` is the order in which money is said to reach the sponsors.
 pub fn approves(campaign: Campaign, in_force: [Bool], runaways: [Runaway], givers: [Size]) -> Bool {

@@ -1,10 +1,16 @@
 // Finds who runs away. That depends on which goals are met, and so on how high the total has got.
 import ./campaign { Campaign }
-import ./flow { Flow }
-import ./matching { Runaway }
+import ./flow { Circle, Flow }
+import ./matching
 import ./money { Money }
 import ./promises { goals_met_by, runs_away }
+import ./ratio { Ratio }
 import ./runaway_audit
+
+// A group of uncapped pledges that would drive each other up forever. If each member's gift goes up
+// by their rise, their pledge calls for at least that much more again. The rises are in the order
+// of the circle's members.
+pub data Runaway { circle: Circle, rises: List<Ratio> }
 
 // The groups that would drive each other up forever, if every pledge applied whose goal is met.
 pub type Runaways { pub readonly goals_met: List<Bool>, givers: List<Size>, found: List<Runaway> }
@@ -18,7 +24,21 @@ pub fn Runaways.at_total(campaign: Campaign, total: Money) -> Runaways {
   })
 
   flow = Flow(campaign, goals_met)
-  Runaways { goals_met, givers: flow.givers, found: matching.find_runaways(campaign, flow) }
+  Runaways { goals_met, givers: flow.givers, found: find_runaways(campaign, flow) }
+}
+
+// Whether a circle runs away depends only on its rates, once any money reaches it.
+fn find_runaways(campaign: Campaign, flow: Flow) -> List<Runaway> {
+  zeros = List.filled(campaign.pledges.size, Ratio.zero())
+  var runaways = List<Runaway>()
+  for circle in flow.uncapped_circles(campaign) {
+    members = circle.members()
+    _ = matching.solve_for(campaign, members, members, zeros) catch divergence {
+      runaways.push(Runaway { circle, rises: divergence.rises[..members.size] })
+    }
+  }
+
+  runaways
 }
 
 pub fn Runaways.groups(self) -> List<List<Size>> { @found.map(runaway => runaway.circle.members()) }
