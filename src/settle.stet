@@ -34,12 +34,9 @@ pub fn settle(campaign: Campaign) -> Settlement {
   claim result.outcome.follows_from(campaign) and result.leaves_nobody_out(campaign)
   claim result.is_lowest(campaign)
 
-  // A pledge never helps trigger its own threshold.
-  claim goals_were_met(campaign, result.outcome.in_force)
-  claim goals_were_met_in_turn(campaign, result.outcome.in_force)
-
-  // The amount that's said to have triggered a pledge was really raised without it.
+  // A pledge never helps trigger its own threshold. What triggered it was really raised without it.
   claim triggers_are_true(campaign, result.outcome.in_force, result.unlocked_by)
+  claim goals_were_met_in_turn(campaign, result.outcome.in_force)
 
   // That amount meets the goal, and none of it is the sponsor's own bill or money that's unbilled.
   claim every sponsor, pledge in campaign.pledges {
@@ -127,7 +124,6 @@ pub fn settle(campaign: Campaign) -> Settlement {
 fn settle_without(campaign: Campaign, runaways: [List<Size>], limit: Money?) -> Settlement? {
   claim if result is some(settled) {
     settled.outcome.follows_from(campaign)
-      and goals_were_met(campaign, settled.outcome.in_force)
       and goals_were_met_in_turn(campaign, settled.outcome.in_force)
       and triggers_are_true(campaign, settled.outcome.in_force, settled.unlocked_by)
       and settled.runaways == runaways
@@ -150,8 +146,7 @@ fn settle_without(campaign: Campaign, runaways: [List<Size>], limit: Money?) -> 
 
   var unlocked_by: List<Nat?> = List.filled(count, none)
   loop {
-    invariant in_force.size == count and goals_were_met(campaign, in_force)
-    invariant goals_were_met_in_turn(campaign, in_force)
+    invariant in_force.size == count and goals_were_met_in_turn(campaign, in_force)
     invariant triggers_are_true(campaign, in_force, unlocked_by)
     invariant are_unavoidable(campaign, runaways, in_force)
     invariant if limit is some(total) { is_subset(in_force, goals_met_by(campaign, total.value())) }
@@ -193,7 +188,6 @@ fn settle_without(campaign: Campaign, runaways: [List<Size>], limit: Money?) -> 
 
     if in_force == outcome.in_force { return Settlement { outcome, unlocked_by, runaways } }
     proof fewer_are_waiting(outcome.in_force, in_force)
-    proof goals_stay_met(campaign, outcome, in_force)
     proof goals_stay_met_in_turn(campaign, outcome, in_force)
     proof triggered_pledges_bind_every_plan(campaign, runaways, outcome, in_force)
   }
@@ -212,20 +206,6 @@ spec fn is_fairly_rounded(pledge: Pledge, cents: Int, bill: Int) -> Bool {
   cents <= bill < cents + step.value()
     and (bill % step.value() == 0 or (offer.cap is some(cap) and bill == cap.value()))
     and (cents % step.value() != 0 or bill == cents)
-}
-
-// Each pledge in force had its goal met by the outcome of some of the other pledges in force.
-spec fn goals_were_met(campaign: Campaign, in_force: [Bool]) -> Bool {
-  every sponsor, pledge in campaign.pledges {
-    if in_force.get(sponsor) == true and pledge.goal is not none {
-      any earlier: Outcome {
-        earlier.follows_from(campaign)
-          and is_subset(earlier.in_force, in_force)
-          and earlier.in_force.get(sponsor) == false
-          and earlier.meets_goal_of(campaign, pledge)
-      }
-    }
-  }
 }
 
 // A pledge has a trigger just when it has a goal and is in force. The trigger is what the goal

@@ -70,18 +70,6 @@ pub proof fn more_public_money_lowers_no_bill(
   }
 }
 
-proof fn goals_stay_met(campaign: Campaign, earlier: Outcome, in_force: [Bool]) {
-  require earlier.follows_from(campaign) and goals_were_met(campaign, earlier.in_force)
-  require is_subset(earlier.in_force, in_force)
-  require every sponsor, pledge in campaign.pledges {
-    if in_force[sponsor] and not earlier.in_force[sponsor] {
-      earlier.meets_goal_of(campaign, pledge)
-    }
-  }
-
-  claim goals_were_met(campaign, in_force)
-}
-
 proof fn goals_stay_met_in_turn(campaign: Campaign, earlier: Outcome, in_force: [Bool]) {
   require earlier.follows_from(campaign) and goals_were_met_in_turn(campaign, earlier.in_force)
   require is_subset(earlier.in_force, in_force)
