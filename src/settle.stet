@@ -1,5 +1,5 @@
 // Decides which pledges are in force, and so settles a campaign.
-part proofs/goals, proofs/ending, proofs/rounding
+part proofs/donation, proofs/ending, proofs/goals, proofs/lowest_settlement, proofs/rounding
 
 import big { Nat }
 import ./campaign { Campaign, Pledge }

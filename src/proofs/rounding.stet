@@ -23,18 +23,6 @@ proof fn rounding_keeps_order(a: Int, b: Int, c: Int, d: Int) {
   prove a / b * b * d <= a * d
 }
 
-proof fn first_bills_add_up(campaign: Campaign, outcome: Outcome, count: Int) {
-  require 0 <= count <= outcome.bills.size
-  require every sponsor, bill in outcome.bills {
-    bill.value() == outcome.sponsor_gifts.plan().bill(campaign, sponsor)
-  }
-
-  claim outcome.bills[..count].sum(bill => bill.value())
-    == range_list(0, count).sum(sponsor => outcome.sponsor_gifts.plan().bill(campaign, sponsor))
-
-  if count > 0 { first_bills_add_up(campaign, outcome, count - 1) }
-}
-
 proof fn bill_is_fairly_rounded(campaign: Campaign, outcome: Outcome, sponsor: Size) {
   require outcome.follows_from(campaign) and sponsor < campaign.pledges.size
 
