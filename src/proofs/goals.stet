@@ -2,15 +2,16 @@
 // bill, so the total that triggered one is within the final total less its own bill.
 part of settle
 
-proof fn earlier_totals_leave_out_bill(campaign: Campaign, announced: Outcome, sponsor: Size) {
-  require announced.follows_from(campaign) and sponsor < campaign.pledges.size
+proof fn earlier_totals_leave_out_bills(campaign: Campaign, announced: Outcome) {
+  require announced.follows_from(campaign)
 
-  spec bill = announced.bills[sponsor].value()
   claim every earlier: Outcome {
-    if earlier.follows_from(campaign)
-        and is_subset(earlier.in_force, announced.in_force)
-        and earlier.in_force.get(sponsor) == false {
-      earlier.total.value() <= announced.total.value() - bill
+    if earlier.follows_from(campaign) and is_subset(earlier.in_force, announced.in_force) {
+      every sponsor, bill in announced.bills {
+        if earlier.in_force.get(sponsor) == false {
+          earlier.total.value() <= announced.total.value() - bill.value()
+        }
+      }
     }
   } by {
     more_pledges_lower_no_bill(campaign, earlier, announced)

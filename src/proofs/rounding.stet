@@ -23,13 +23,17 @@ proof fn rounding_keeps_order(a: Int, b: Int, c: Int, d: Int) {
   prove a / b * b * d <= a * d
 }
 
-proof fn bill_is_fairly_rounded(campaign: Campaign, outcome: Outcome, sponsor: Size) {
-  require outcome.follows_from(campaign) and sponsor < campaign.pledges.size
+proof fn bills_are_fairly_rounded(campaign: Campaign, settlement: Settlement) {
+  require settlement.outcome.follows_from(campaign)
 
-  spec cents = outcome.sponsor_gifts.plan().whole_cents(sponsor)
-  claim is_fairly_rounded(campaign.pledges[sponsor], cents, outcome.bills[sponsor].value())
+  claim settlement.rounds_fairly(campaign)
 
-  steps_are_fair(campaign.pledges[sponsor], cents)
+  plan = settlement.outcome.sponsor_gifts.plan()
+  prove every sponsor, pledge in campaign.pledges {
+    is_fairly_rounded(pledge, plan.whole_cents(sponsor), settlement.outcome.bills[sponsor].value())
+  } by {
+    steps_are_fair(pledge, plan.whole_cents(sponsor))
+  }
 }
 
 // Stopping at the cap can't lower a bill, since the gift is within that cap.
