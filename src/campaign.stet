@@ -50,6 +50,11 @@ pub type Measure = total | public | donors
 
 pub type Comparison = reaches | passes
 
+// What a sponsor owes. It's stopped at the cap if rounding up in steps would have gone above that.
+pub data Bill { amount: Money, is_stopped_at_cap: Bool = false }
+
+pub spec fn Bill.value(self) -> Int { @amount.value() }
+
 pub fn Campaign.new(take public_gifts: PublicGifts, take pledges: List<Pledge>) -> Campaign {
   claim result.public_gifts == public_gifts and result.pledges == pledges
 
@@ -123,10 +128,14 @@ pub fn Pledge.step(self) -> Step? {
 
 // The bill for a gift that's within the cap. It goes up to the next step, or to the cap if that
 // comes first.
-pub fn Pledge.bill(self, take gift: Money) -> Money {
+pub fn Pledge.bill(self, take gift: Money) -> Bill {
   claim result.value() == in_steps(self, gift.value())
 
-  step = @step() else return gift
+  step = @step() else return Bill { amount: gift }
   raised = gift.round_up(step)
-  if @cap() is some(cap) and cap.is_below(raised) { cap } else { raised }
+  if @cap() is some(cap) and cap.is_below(raised) {
+    Bill { amount: cap, is_stopped_at_cap: true }
+  } else {
+    Bill { amount: raised }
+  }
 }

@@ -60,7 +60,8 @@ pub fn Forecast.new(
         - before.outcome.bills[..sponsor].sum(bill => bill.value())
     invariant lists_changes(rows, before, after, sponsor)
 
-    change = Change.between(before.outcome.bills[sponsor], after.outcome.bills[sponsor])
+    change =
+      Change.between(before.outcome.bills[sponsor].amount, after.outcome.bills[sponsor].amount)
     note = turning_point(pledge, sponsor, before, after)
     if not change.amount.is_zero() or note is not none { rows.push(Row { sponsor, change, note }) }
   }
@@ -111,8 +112,8 @@ fn turning_point(pledge: Pledge, sponsor: Size, before: Settlement, after: Settl
     }
   } else if before.is_triggered(sponsor) != after.is_triggered(sponsor) {
     if after.is_triggered(sponsor) { "is triggered" } else { "is no longer triggered" }
-  } else if pledge.cap() == after.outcome.bills[sponsor]
-      and pledge.cap() != before.outcome.bills[sponsor] {
+  } else if pledge.cap() == after.outcome.bills[sponsor].amount
+      and pledge.cap() != before.outcome.bills[sponsor].amount {
     "reaches its cap"
   } else {
     none

@@ -130,7 +130,7 @@ test "the large worlds often have no runaway, several, a long one, or a circle t
 }
 
 fn has_circle_that_settles(world: World) -> Bool {
-  bills = world.settled().outcome.bills
+  bills = world.settled().outcome.bills.map(bill => bill.amount)
   uncapped = world.everyone().filter(i => world.promises[i].cap is none and not bills[i].is_zero())
   uncapped.any(i => spread(world, [i], uncapped).any(j => j != i and is_driven(world, j, i)))
 }

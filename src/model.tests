@@ -160,7 +160,8 @@ test "the bills, the total and the runaways are the model's" (seed: u32) {
   for_each_world(seed, random_world, world => {
     expected = expected_of(world)
     settlement = world.settled()
-    expect settlement.outcome.bills == expected.bills.map(bill => cents(bill))
+    expect settlement.outcome.bills.map(bill => bill.amount)
+      == expected.bills.map(bill => cents(bill))
     expect total_cents(settlement.outcome) == world.public() + expected.bills.sum()
     expect settlement.runaways.map(group => group.map(i => Int(i))) == expected.runaways
   })

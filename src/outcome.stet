@@ -1,6 +1,6 @@
 // The bills and totals that follow from a given set of pledges.
 import ./audit
-import ./campaign { Campaign, Pledge }
+import ./campaign { Bill, Campaign, Pledge }
 import ./flow { Flow }
 import ./matching
 import ./money { Money }
@@ -12,7 +12,7 @@ pub type Outcome {
   pub readonly sponsor_gifts: SponsorGifts,
   // Each gift rounded down, so that nobody pays even part of a cent more than they promised, and
   // then up, if they promised to pay in steps.
-  pub readonly bills: List<Money>,
+  pub readonly bills: List<Bill>,
   pub readonly public: Money,
   pub readonly sponsors_total: Money,
   pub readonly total: Money,
@@ -52,10 +52,10 @@ fn Outcome.of_gifts(campaign: Campaign, in_force: [Bool], take gifts: SponsorGif
     and result.public == campaign.public
   claim every sponsor, bill in result.bills { bill.value() == gifts.plan().bill(campaign, sponsor) }
 
-  var bills = List<Money>(), sponsors_total = Money.zero()
+  var bills = List<Bill>(), sponsors_total = Money.zero()
   for sponsor in 0..gifts.by_sponsor.size {
     bill = campaign.pledges[sponsor].bill(gifts.rounded_down(sponsor))
-    sponsors_total = sponsors_total.add(bill)
+    sponsors_total = sponsors_total.add(bill.amount)
     bills.push(bill)
   }
 

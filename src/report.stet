@@ -1,7 +1,7 @@
 // Explains a settlement in words.
 import big { Nat }
 import unicode
-import ./campaign { Campaign, Goal, Match, Pledge, Sources }
+import ./campaign { Bill, Campaign, Goal, Match, Pledge, Sources }
 import ./coverage { Coverage }
 import ./money { Money, exact_text, spelled }
 import ./outcome { Outcome }
@@ -101,7 +101,7 @@ fn paragraph(campaign: Campaign, settlement: Settlement, sponsor: Size) -> Text 
   claim states_bill(result, campaign, settlement, sponsor)
 
   pledge = campaign.pledges[sponsor]
-  heading = "{pledge.sponsor} owes {settlement.outcome.bills[sponsor]}\n  Promised {promise(campaign, pledge)}.\n"
+  heading = "{pledge.sponsor} owes {settlement.outcome.bills[sponsor].amount}\n  Promised {promise(campaign, pledge)}.\n"
   if settlement.is_runaway(sponsor) {
     return heading + "  Left unbilled, as part of a runaway named below.\n\n"
   }
@@ -200,17 +200,15 @@ fn working(campaign: Campaign, outcome: Outcome, sponsor: Size) -> Text {
   left_out(campaign.coverages[sponsor])
     + "  It matches {join_with_and(matched_gifts(campaign, gifts, offer.sources, covered, matched))}.\n"
     + "  {arithmetic(offer, matched)}\n"
-    + rounding(offer, outcome, sponsor)
+    + rounding(offer, gifts.rounded_down(sponsor), outcome.bills[sponsor])
 }
 
 // The line on what rounding up adds to the bill, or nothing if it adds nothing.
-fn rounding(offer: Match, outcome: Outcome, sponsor: Size) -> Text {
+fn rounding(offer: Match, gift: Money, bill: Bill) -> Text {
   step = offer.step else return ""
-  gift = outcome.sponsor_gifts.rounded_down(sponsor)
-  bill = outcome.bills[sponsor]
-  added = bill.distance(gift)
+  added = bill.amount.distance(gift)
   if added.is_zero() { return "" }
-  stop = if bill.is_below(gift.round_up(step)) { "stops at the cap, and " } else { "" }
+  stop = if bill.is_stopped_at_cap { "stops at the cap, and " } else { "" }
   "  Rounding up in steps of {step} {stop}adds {added}.\n"
 }
 

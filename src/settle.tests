@@ -7,7 +7,7 @@ fn settled(text: Text, list: [u8]? = none) -> Text {
   settlement = settle(campaign)
   var parts = List<Text>()
   for sponsor, bill in settlement.outcome.bills {
-    parts.push("{campaign.pledges[sponsor].sponsor} {bill}")
+    parts.push("{campaign.pledges[sponsor].sponsor} {bill.amount}")
   }
 
   parts.push("total {settlement.outcome.total}")
