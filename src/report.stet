@@ -1,11 +1,10 @@
 // Explains a settlement in words.
-import big { Nat }
 import unicode
-import ./campaign { Bill, Campaign, Goal, Match, Pledge, Sources }
+import ./campaign { Bill, Campaign, Match, Pledge, Sources }
 import ./coverage { Coverage }
+import ./goal_report { goal_clause, goal_line, states_goal }
 import ./money { Money, exact_text, spelled }
 import ./outcome { Outcome }
-import ./promises { is_enough, measured }
 import ./ratio { Ratio }
 import ./settle { Settlement }
 import ./sponsor_gifts { SponsorGifts }
@@ -53,48 +52,6 @@ spec fn states_bill(
     })
 }
 
-// A shortfall is the least that would meet the goal.
-spec fn states_goal(line: [u8], campaign: Campaign, settlement: Settlement, sponsor: Size) -> Bool {
-  pledge = campaign.pledges.get(sponsor) else return false
-  goal = pledge.goal else return false
-  is_count = goal.measure is :donors
-  what = if goal.measure is :public { "public giving".bytes } else { "the total".bytes }
-  if settlement.unlocked_by.get(sponsor) is some(some(trigger)) {
-    if is_count {
-      return line
-        == "Triggered: the donor count is ".bytes + figure(goal, trigger.value()) + ".".bytes
-    }
-
-    return line
-      == "Triggered: ".bytes
-        + what
-        + " got to ".bytes
-        + figure(goal, trigger.value())
-        + " without this pledge.".bytes
-  }
-
-  progress = measured(campaign, goal, settlement.outcome.total.value())
-  any short: Nat {
-    is_enough(goal, progress + short.value())
-      and not is_enough(goal, progress + short.value() - 1)
-      and short.value() > 0
-      and line
-        == "Not triggered: ".bytes
-          + (if is_count { "the donor count".bytes } else { "without this pledge ".bytes + what })
-          + " is ".bytes
-          + figure(goal, progress)
-          + ", which is ".bytes
-          + figure(goal, short.value())
-          + " short.".bytes
-  }
-}
-
-// How this many of the goal's cents or donors are written.
-spec fn figure(goal: Goal, number: Int) -> [u8] {
-  if number < 0 { return [] }
-  if goal.measure is :donors { decimal_with_commas(number) } else { spelled(number) }
-}
-
 fn paragraph(campaign: Campaign, settlement: Settlement, sponsor: Size) -> Text {
   proved require settlement.accounts_for_goals(campaign)
 
@@ -136,16 +93,7 @@ fn promise(campaign: Campaign, pledge: Pledge) -> Text {
     }
   }
 
-  if pledge.goal is some(goal) {
-    event = if goal.measure is :donors {
-      "donors reach"
-    } else {
-      "{subject(goal)} {goal.comparison.name}"
-    }
-
-    clauses.push("once {event} {quantity(goal, goal.target)}")
-  }
-
+  if pledge.goal is some(goal) { clauses.push(goal_clause(goal)) }
   clauses.join(", ")
 }
 
@@ -154,41 +102,6 @@ fn whose_gifts(campaign: Campaign, sources: Sources) -> Text {
   var givers = names(campaign, sponsors)
   if has_public { givers.insert(0, "the public") }
   join_with_and(givers)
-}
-
-fn subject(goal: Goal) -> Text {
-  match goal.measure {
-    :total => "the total"
-    :public => "public giving"
-    :donors => "the donor count"
-  }
-}
-
-fn quantity(goal: Goal, number: Nat) -> Text {
-  claim result.bytes == figure(goal, number.value())
-
-  if goal.measure is :donors { number.decimal().with_commas() } else { "{Money { cents: number }}" }
-}
-
-fn goal_line(campaign: Campaign, settlement: Settlement, sponsor: Size) -> Text {
-  proved require settlement.accounts_for_goals(campaign) and not settlement.is_runaway(sponsor)
-
-  claim states_goal(result, campaign, settlement, sponsor)
-
-  goal = campaign.pledges[sponsor].goal else panic("the caller saw a goal")
-  is_count = goal.measure is :donors
-  if settlement.unlocked_by[sponsor] is some(trigger) {
-    if is_count {
-      return "Triggered: {subject(goal)} is {quantity(goal, trigger)}."
-    }
-
-    return "Triggered: {subject(goal)} got to {quantity(goal, trigger)} without this pledge."
-  }
-
-  progress = campaign.progress(goal.measure, settlement.outcome.total)
-  short = goal.least_to_meet().checked_sub(progress) else panic("the goal is missed")
-  what = if is_count { subject(goal) } else { "without this pledge {subject(goal)}" }
-  "Not triggered: {what} is {quantity(goal, progress)}, which is {quantity(goal, short)} short."
 }
 
 // The lines that show how a match was worked out. A lump sum has none.
