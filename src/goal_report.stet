@@ -50,6 +50,8 @@ fn Wording.spell(self, number: Nat) -> Text {
 
 // The goal as part of a promise.
 pub fn goal_clause(goal: Goal) -> Text {
+  claim result.bytes.ends_with(figure(goal, goal.target.value()))
+
   words = Wording.of(goal)
   "once {words.before_target} {words.spell(goal.target)}"
 }
