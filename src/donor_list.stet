@@ -1,11 +1,14 @@
 // Reads a donation platform's list of gifts, whose format README.md describes.
 import csv
+import scan
 import time { Date }
 import unicode
-import ./line_ends { is_odd_line_end, odd_line_end_message }
+import ./line_ends { find_odd_line_end, odd_line_end_message }
 import ./money { Money }
 import ./names { name_key, tidy_name }
 import ./public_gifts { DatedGift, Donor }
+
+const quote_or_line_feed = ascii_set("\"\n")
 
 pub data ListError { line: Int, message: Text }
 
@@ -67,20 +70,33 @@ fn next_row(edit rows: csv.Reader) -> Bool {
 // gifts needs no check, since that row has too many cells. The header starts on `first_line`, and
 // only the list's text shows which of its cells are quoted.
 fn check_header_is_one_line(list: Str, first_line: Size) {
-  var line = 1, is_quoted = false, has_text = false, has_ended = false
-  for c in list.chars {
-    if line < first_line {
-      if c == '\n' { line += 1 }
-    } else if c == '\n' {
-      if not is_quoted { return }
-      line += 1
-    } else if not c.is_space() {
-      if has_ended { fail ListError { line, message: odd_line_end_message } }
-      has_text = true
-      if c == '"' { is_quoted = not is_quoted }
-    } else if is_odd_line_end(c) and has_text and not is_quoted {
-      has_ended = true
+  header = first_row_with_quotes_emptied(from_line(list, first_line))
+  for index, line in header.lines() {
+    if find_odd_line_end(unicode.trim(line)) is not none {
+      fail ListError { line: first_line + index, message: odd_line_end_message }
     }
+  }
+}
+
+// The text from the start of this line on. The first line is 1.
+fn from_line(text: Str, line: Size) -> Str {
+  var rest = text
+  for _ in 1..line {
+    rest = rest.cut('\n').1 else panic("the text has that many lines")
+  }
+
+  rest
+}
+
+// Of what's between two quotes, it keeps only the line feeds, so that lines can still be counted.
+fn first_row_with_quotes_emptied(list: Str) -> Text {
+  var scanner = scan.new(list), row = ""
+  loop {
+    row.add(scanner.eat_until_one_of(quote_or_line_feed))
+    if not scanner.eat("\"") { return row }
+    line_feeds = "\n".repeat(scanner.eat_until('"').count("\n"))
+    _ = scanner.eat("\"")
+    row.add("\"{line_feeds}\"")
   }
 }
 

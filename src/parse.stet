@@ -10,7 +10,7 @@ import unicode
 import ./campaign { Campaign, Comparison, Offer, Goal, Match, Measure, Pledge, Rate, Sources }
 import ./coverage { Dates, Terms }
 import ./donor_list { read_donors }
-import ./line_ends { is_odd_line_end, odd_line_end_message }
+import ./line_ends { find_odd_line_end, odd_line_end_message }
 import ./money { Money, Step, is_well_grouped }
 import ./names { name_key, tidy_name }
 import ./public_gifts { PublicGifts }
@@ -82,9 +82,10 @@ fn for_each_entry(text: Str, handle: fn(Str, edit Scanner) fails ParseError) {
 
 // A comment would swallow the lines after an odd line end.
 fn check_is_one_line(take line: Scanner) {
-  _ = line.skip_to_token()
-  _ = line.eat_chars_while(c => not is_odd_line_end(c))
-  if not unicode.trim(line.rest).is_empty() { fail line.error(odd_line_end_message) }
+  start = token_start(edit line)
+  if find_odd_line_end(line.rest) is some(at) {
+    fail line.error_at(start + at, odd_line_end_message)
+  }
 }
 
 fn is_public(name: Str) -> Bool { name_key(name) == "public" }
