@@ -24,11 +24,13 @@
 - Runaways are found goal by goal, from the lowest, and equal goals go together. Once the total gets to a goal at which pledges run away, their money helps toward no higher one. If a runaway's goal was only met by the money of one that starts at the same goal or a higher one, both are named.
 
 ### One more donation
-- It's 100 unless `--donation` says otherwise. A donation of 0 adds no donor to the count.
-- It says that a match "reaches its cap" when its bill does, even if only by rounding up.
+- If `--donation` or `--on` is repeated, its last value is used.
+- A donation of 0 adds no donor to the count.
+- The report says that a match "reaches its cap" when its bill does, even if only by rounding up.
 
 ### Lines and names
 - A line ends with LF or CR LF. Any other line break with text on both sides is refused in a campaign, even in a comment, and outside quotes in a list's header. Those are a lone CR, a vertical tab, a form feed, U+0085, U+2028 and U+2029. In a gift's row they end no line, and only a lone CR outside quotes is refused.
+- In a campaign, one spare comma is ignored straight after an amount or a donor count, or after a match's sources or terms. So a pledge may end with one.
 - A donor's or sponsor's name is blank, and refused, if it has only spaces and characters that are ignored. Control characters in a sponsor's name are printed as U+FFFD, even at its start, so a `#` or a quote after one is part of the name.
 - No sponsor can be named `public` or `others`, though a donor can. Nor can a sponsor match themselves or list a source twice.
 

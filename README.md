@@ -1,15 +1,12 @@
 # pledges
 
-Settles a charity's matching gifts when they depend on one another. It solves the circular amounts exactly, and prints each sponsor's bill with its reasoning, the total, and what one more public donation would add.
+`pledges` is a command that works out what each of a charity's sponsors owes. Sponsors promise things like half of what everyone else gives, or a lump sum once a goal is met. When those promises match one another, each bill depends on the rest. The command finds the lowest amounts that keep every promise, and prints each bill with its reasoning, the total, and what one more public donation would add.
 
-    stet build
-    tmp/main examples/library.txt
-    tmp/main examples/library.txt --donation 1,000
-    tmp/main < examples/runaway.txt
-    tmp/main examples/tuesday.txt --gifts examples/tuesday.csv --on 2026-12-01
+## Settling a campaign
 
-The first campaign is
+A *campaign* is a text file that says what the public gave and what each sponsor promised. This one is examples/library.txt:
 
+    # A new roof for the library
     public: 12,000
 
     Acme Tools: match 50% of others up to 10,000
@@ -18,7 +15,22 @@ The first campaign is
     Dana Wu: give 5,000 once total passes 30,000
     Elm Fund: give 10,000 once total reaches 42,500
 
-and [its report](examples/library.out) ends with
+Build the program and settle that campaign, from the top of this project:
+
+    stet build
+    tmp/main examples/library.txt
+
+It prints this report:
+
+    Acme Tools owes 10,000.00
+      Promised 50% of gifts from everyone else, up to 10,000.00.
+      It matches 12,000.00 from the public and 20,272.7272... from other sponsors.
+      50% of 32,272.7272... is 16,136.3636..., so the cap applies.
+
+    Birch Trust owes 8,454.54
+      Promised 25% of gifts from everyone else, with no cap.
+      It matches 12,000.00 from the public and 21,818.1818... from other sponsors.
+      25% of 33,818.1818... is 8,454.5454..., rounded down to the cent.
 
     Cedar Bank owes 6,818.18
       Promised 1/3 of gifts from the public and Birch Trust, up to 8,000.00.
@@ -42,16 +54,22 @@ and [its report](examples/library.out) ends with
       Birch Trust    +36.36
       Cedar Bank     +45.45
 
-It exits with 0 once it has printed a settlement, even one that names a runaway. 1 is a mistake in the campaign or the donor list, 2 a bad option or an unreadable file, and 3 lost output. A closed pipe ends it with 141.
+The extra donation is 100 unless `--donation` gives another amount. With no file, the campaign is read from standard input. `--gifts` adds a list of the public's gifts, which is described below.
+
+    tmp/main examples/library.txt --donation 1,000
+    tmp/main < examples/runaway.txt
+    tmp/main examples/tuesday.txt --gifts examples/tuesday.csv --on 2026-12-01
+
+The program exits with 0 once it has printed a settlement, even one that leaves some pledges unbilled. It exits with 1 for a mistake in the campaign or the donor list, with 2 for a bad option or a file that can't be read, and with 3 if output was lost. A closed pipe ends it with 141.
 
 ## Writing a campaign
 
 | Line | Meaning |
 |-|-|
-| `public: AMOUNT` | Gifts from the public. Several such lines add up. |
-| `NAME: give AMOUNT` | A lump sum. |
-| `NAME: match RATE of SOURCES` | A match. Add `up to AMOUNT` for a cap, and `, in steps of AMOUNT` to round its bill up. |
-| `# ...` | A comment, on a line of its own. |
+| `public: AMOUNT` | The public gave this much. Several such lines add up. |
+| `NAME: give AMOUNT` | The sponsor promises a lump sum. |
+| `NAME: match RATE of SOURCES` | The sponsor matches other gifts. Add `up to AMOUNT` for a cap, and `, in steps of AMOUNT` to round its bill up. |
+| `# ...` | A line that starts with `#` is a comment, even `#1 Auto: give 5`. |
 
 - An AMOUNT is written as `25` or `1,250.50`, with no currency sign, and a RATE as `50%`, `12.5%` or `1/3`.
 - SOURCES is `others`, for the public and every other sponsor, or a list such as `public + Acme + Birch`.
@@ -78,7 +96,7 @@ A *runaway* is a group of uncapped pledges that would drive each other up foreve
     date,donor,amount
     2026-12-01,"Wu, Dana","1,250.50"
 
-Each row is a public gift, on top of any `public:` lines. Donors' names compare as sponsors' do. A donor with a sponsor's name is refused, since that row may be their pledge being paid. With a list, a campaign can also say
+Each row is a public gift, on top of any `public:` lines. Donors are known only by their names, which compare as sponsors' do. So spellings that differ in more than what names ignore are two donors. A donor with a sponsor's name is refused, since that row may be their pledge being paid. With a list, a campaign can also say
 
     Acme: match 100% of others, dated 2026-12-01 to 2026-12-02, first 250 per donor, up to 5,000
     Birch: give 1,000 once donors reach 200
@@ -88,7 +106,18 @@ Each row is a public gift, on top of any `public:` lines. Donors' names compare 
 - `once donors reach` counts the list's different donors who gave more than zero. Every goal measures all the public's gifts, whatever its pledge's terms.
 - One more donation comes from a new donor, on the day that `--on DATE` gives, or else on the list's latest date. A list with no gifts needs `--on`.
 
-## What's proved
+### Before you use a real export
+
+The program believes any list that's valid CSV and has good dates, names and amounts, so check an export for these things:
+
+- Times of day, currency signs and negative refunds are refused, and have to be cleaned first.
+- Other columns are ignored, so a row that's marked as refunded, or is in another currency, still counts. So does a repeated row.
+- All rows named `Anonymous` are one donor, both for limits per donor and for donor goals.
+- Two stray quotes in the notes, such as ditto marks, make one long note of the lines between them. Those lines aren't counted, and there's no warning.
+
+## What's proved, and what's only tested
+
+A proof covers every input, while a test covers just those that it tries. `stet prove` checks the proofs, and `stet test --scripts` runs the tests.
 
 The proofs start from the campaign and the list as they were read. A sponsor's *exact amount* is what they give before any rounding.
 
@@ -119,15 +148,17 @@ The proofs start from the campaign and the list as they were read. A sponsor's *
 - If they have a goal and aren't a runaway, that paragraph has the figure that triggered them, or else the final figure and how far short it is.
 
 **Only tested:**
-- Reading the campaign, the list and the options. That includes counting every row of every list or refusing the run, refusing a donor who's a sponsor, choosing the size and day of one more donation, and telling which names are one donor's or sponsor's. Donors are known only by name, so spellings that differ in more than what names ignore are two donors, and everyone named `Anonymous` is one.
-- That the solver's answers pass the checks, so that every campaign gets a settlement.
-- That every member of a runaway is named, and that a runaway's money starts no other at a higher goal.
-- The rest of what's printed: the promises, what each match leaves out, the arithmetic of each match, the line on what rounding up adds, the runaways' names, the table of totals, and the lines on one more donation.
+- Reading the campaign, the list and the options is only tested. That includes counting every row of every list or refusing the run, refusing a donor who's a sponsor, choosing the size and day of one more donation, and telling which names are one donor's or sponsor's.
+- It isn't proved that the solver's answers pass the checks, and so that every campaign gets a settlement.
+- Nor is it proved that every member of a runaway is named, or that a runaway's money starts no other at a higher goal.
+- The rest of what's printed is only tested. That's the promises, what each match leaves out, the arithmetic of each match, the line on what rounding up adds, the runaways' names, the table of totals, and the lines on one more donation.
 
 The tests compare whole reports with a brute-force model's, for random campaigns of up to four sponsors. For up to twelve, they compare the runaways with a second model's, and check the printed bills, totals and forecast by adding them up and by a second run. Campaigns are tried with and without a list, and again with steps. Scripts run a few with thousands of sponsors, and put a time limit on some with many goals and rates.
 
 ## Speed
 
-There's no limit on amounts or sponsors. A mixed campaign of 10,000 sponsors took 0.2 seconds, and a list of 200,000 gifts with 50 sponsors took 1.3. Exact fractions grow long when many sponsors each match many others by name, and 100 who each named about 70 took 8 seconds. They also grow in one large web of names: 300 who each named two at random took under 0.1 seconds, but 1,000 took about a minute.
+There's no limit on amounts or sponsors. A mixed campaign of 10,000 sponsors took 0.2 seconds, and a list of 200,000 gifts with 50 sponsors took 1.3 seconds. Exact fractions grow long when many sponsors each match many others by name, and 100 who each named about 70 took 8 seconds. They also grow in one large web of names: 300 who each named two at random took under 0.1 seconds, but 1,000 took about a minute.
 
-The campaign is solved again each time that the total meets more goals, so such goals multiply those times. With 1,000 sponsors who match `others` at different rates, it took 0.6 seconds, and 5 with fifty goals that are met in turn. A relay of 300 capped matches, each of which waits for the one before, took about 20.
+The campaign is solved again each time that the total meets more goals, so such goals multiply those times. With 1,000 sponsors who match `others` at different rates, it took 0.6 seconds, and 5 seconds with fifty goals that are met in turn. A relay of 300 capped matches, each of which waits for the one before, took about 20 seconds.
+
+The order of the lines can matter too. A sponsor who matches 1,000 others by name, and whom they all match, took about three minutes on the first line, and 0.01 seconds on the last.
